@@ -3,7 +3,7 @@
 //     top   0 1 2 3   bottom
 //           4 5 6 7
 import arrays
-import ./cast { Dancer }
+import ./cast { Dancer, Guest }
 
 pub type Place = Int where 0 <= it <= 7
 
@@ -18,6 +18,8 @@ pub table Move   | from: [Place; 8] {
   circle_four    | [4, 0, 6, 2, 5, 1, 7, 3]
   circle_eight   | [4, 0, 1, 2, 5, 6, 7, 3]
   cast_off       | [1, 2, 3, 0, 5, 6, 7, 4]
+  middles_cross  | [0, 5, 6, 3, 4, 1, 2, 7]
+  one_line_slips | [1, 2, 3, 0, 4, 5, 6, 7]
 }
 
 // A hold says, for each place, which place's dancer gives a hand to the one who stands there.
@@ -63,6 +65,15 @@ pub fn Floor.place_of(self, dancer: Dancer) -> Place {
   claim never panics
 
   @dancers.find(dancer) else panic("every dancer has a place")
+}
+
+// Returns the guest who has the player's hand.
+pub fn Floor.partner(self, hold: Hold) -> Guest {
+  claim @dancers[hold.partner[@place_of(:you)]] == :guest(result)
+  claim never panics
+
+  :guest(guest) = @dancers[hold.partner[@place_of(:you)]] else panic("nobody partners herself")
+  guest
 }
 
 // Counts the steps between two places, along the lines and across the set.

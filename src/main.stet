@@ -1,8 +1,8 @@
 // A Word Between Figures: a conversation in the course of a country dance.
-import ./floor { Floor }
+import ./dances { Dance }
 
 fn main() {
-  for dancer in Floor.opening().dancers {
-    Console.print(if dancer is :guest(guest) { guest.title } else { "You" })
+  for meeting in Dance.haste.meetings() {
+    Console.print("{meeting.step.call} {meeting.partner().title} takes your hand.")
   }
 }
