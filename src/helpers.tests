@@ -1,0 +1,20 @@
+import ./cast { Guest }
+import ./minds { Mind }
+import ./remarks { Remark, Snatch }
+
+// `pieces` has a mark for each piece: `M` if it was said to the listener, `o` if it was overheard,
+// and `-` if it was missed.
+pub fn snatch(listener: Guest, remark: Remark, pieces: Str) -> Snatch {
+  other: Guest = if listener == :gore { :eames } else { :gore }
+  said_to = pieces.bytes.map(mark => match mark {
+    'M' => some(listener)
+    'o' => some(other)
+    else => none
+  })
+
+  Snatch { remark, said_to }
+}
+
+pub fn mind(owner: Guest, caught: [(Remark, Str)]) -> Mind {
+  Mind.of(owner, caught.map(((remark, pieces)) => snatch(owner, remark, pieces)))
+}

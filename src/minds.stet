@@ -1,0 +1,97 @@
+// What a guest makes of the words that they caught. A Mind is built from one guest's snatches and
+// nothing else, and all that the guest does or writes is worked out from it.
+import ./cast { Guest }
+import ./remarks { Snatch }
+
+// What a listener can come away believing of the player.
+pub type Notion =
+  | engaged       // She is to marry Mr. Dacre.
+  | free          // She isn't.
+  | her_letter    // She wrote the love letter.
+  | bells_letter  // Miss Bell wrote it.
+  | loved         // She loves me.
+  | trifled_with  // She says that she loves me, but I think that she belongs to Mr. Dacre.
+  | loves_another
+  | loves_nobody
+  | spurned  // She would have anyone but me.
+  | asked_to_stay
+  | dismissed
+  | dacre_worthy
+  | dacre_mercenary
+  | praised
+  | insulted
+  | secret_kept  // She knows my secret, and will keep it.
+  | threatened   // She knows my secret, and has promised nothing.
+
+// What the words mean on their face. A scrap means nothing, and nor does a personal remark that
+// was made to someone else.
+fn plain_sense(listener: Guest, snatch: Snatch) -> Notion? {
+  (first, second, third) = (snatch.has(0), snatch.has(1), snatch.has(2))
+  began_to_me = snatch.addressee(0) == listener
+  went_on_to_me = snatch.addressee(1) == listener
+  match snatch.remark {
+    :deny if second => if first { :free } else { :engaged }
+    :explain if third and (first or second) => :bells_letter
+    :explain if first and second => :her_letter
+    :love if first and second => if went_on_to_me { :loved } else { :loves_another }
+    :love if first => :loves_nobody
+    :love if went_on_to_me => :spurned
+    :beg if went_on_to_me => if first { :asked_to_stay } else { :dismissed }
+    :vouch if second => if first { :dacre_worthy } else { :dacre_mercenary }
+    :praise if began_to_me => if second { :praised } else { :insulted }
+    :secret if began_to_me => if third { :secret_kept } else { :threatened }
+    :deny | :explain | :love | :beg | :vouch | :praise | :secret => none
+  }
+}
+
+// A notion, and the words that gave rise to it.
+pub data Belief { notion: Notion, snatch: Snatch }
+
+pub type Mind {
+  pub readonly owner: Guest,
+  pub readonly beliefs: List<Belief> = [],  // At most one for each remark, oldest first.
+  pub readonly last_scrap: Snatch? = none,  // The latest words that made no sense.
+}
+
+pub fn Mind.of(owner: Guest, snatches: [Snatch]) -> Mind {
+  // Every belief rests on words that this guest caught.
+  claim result.owner == owner
+  claim every belief in result.beliefs { snatches.has(belief.snatch) }
+  claim if result.last_scrap is some(scrap) { snatches.has(scrap) }
+
+  var mind = Mind { owner }
+  for snatch in snatches {
+    invariant mind.owner == owner
+    invariant every belief in mind.beliefs { snatches.has(belief.snatch) }
+    invariant if mind.last_scrap is some(scrap) { snatches.has(scrap) }
+
+    if mind.sense_of(snatch) is some(notion) {
+      mind.beliefs.retain(belief => belief.snatch.remark != snatch.remark)
+      mind.beliefs.push(Belief { notion, snatch })
+    } else if not is_whole(snatch) {
+      mind.last_scrap = snatch
+    }
+  }
+
+  mind
+}
+
+pub fn is_whole(snatch: Snatch) -> Bool {
+  snatch.said_to.count(addressee => addressee is not none) == snatch.remark.pieces.size
+}
+
+// What the words mean to someone who already believes what this guest does.
+pub fn Mind.sense_of(self, snatch: Snatch) -> Notion? {
+  match try plain_sense(@owner, snatch) {
+    :her_letter if @believes(:bells_letter) => :bells_letter  // A secret can't be unheard.
+    :loved if @owner == :ashby and not @acquits_you() => :trifled_with
+    notion => notion
+  }
+}
+
+pub fn Mind.believes(self, notion: Notion) -> Bool {
+  @beliefs.any(belief => belief.notion == notion)
+}
+
+// There are two things against the player: the report of her engagement, and the letter.
+pub fn Mind.acquits_you(self) -> Bool { @believes(:free) and @believes(:bells_letter) }

@@ -1,0 +1,58 @@
+import ./helpers { mind }
+import ./remarks { Remark }
+
+fn notions(owner: Guest, caught: [(Remark, Str)]) -> List<Notion> {
+  mind(owner, caught).beliefs.map(belief => belief.notion)
+}
+
+fn sense(remark: Remark, pieces: Str) -> Notion? { notions(:crewe, [(remark, pieces)]).first() }
+
+test "news is the same whether it's told or overheard, and half of it is often the opposite" {
+  expect sense(:deny, each("MM", "oo", "Mo")) == :free
+  expect sense(:deny, each("-M", "-o")) == :engaged
+  expect sense(:deny, "M-") is none
+  expect sense(:explain, each("MMM", "ooo", "o-o", "-oo")) == :bells_letter
+  expect sense(:explain, each("MM-", "oo")) == :her_letter
+  expect sense(:explain, each("M--", "-M-", "--M")) is none
+  expect sense(:vouch, each("MM", "oo")) == :dacre_worthy
+  expect sense(:vouch, each("-M", "-o")) == :dacre_mercenary
+  expect sense(:vouch, "M-") is none
+}
+
+test "a personal remark belongs to whoever has your hand at the words that matter" {
+  expect sense(:love, each("MM", "oM")) == :loved
+  expect sense(:love, each("Mo", "oo")) == :loves_another
+  expect sense(:love, each("M-", "o-", "M")) == :loves_nobody
+  expect sense(:love, "-M") == :spurned
+  expect sense(:love, "-o") is none
+  expect sense(:beg, each("MM", "oM")) == :asked_to_stay
+  expect sense(:beg, "-M") == :dismissed
+  expect sense(:beg, each("M-", "Mo", "-o")) is none
+  expect sense(:praise, each("MM", "Mo")) == :praised
+  expect sense(:praise, "M-") == :insulted
+  expect sense(:praise, each("oM", "-M", "o-")) is none
+  expect sense(:secret, each("MMM", "Moo", "M-o")) == :secret_kept
+  expect sense(:secret, each("M--", "MM-")) == :threatened
+  expect sense(:secret, each("oMM", "-MM", "ooo")) is none
+}
+
+test "saying a thing again can mend it or spoil it, and a scrap does neither" {
+  expect notions(:ashby, [(:deny, "-M"), (:deny, "MM")]) == [:free]
+  expect notions(:ashby, [(:deny, "MM"), (:deny, "-M")]) == [:engaged]
+  expect notions(:ashby, [(:deny, "MM"), (:deny, "M-")]) == [:free]
+}
+
+test "Miss Bell's secret can't be unheard" {
+  expect notions(:fitch, [(:explain, "ooo"), (:explain, "MM-")]) == [:bells_letter]
+}
+
+test "the Captain believes a declaration only once he has both the denial and the explanation" {
+  expect mind(:ashby, [(:deny, "oo"), (:explain, "ooo"), (:love, "MM")]).believes(:loved)
+  expect mind(:ashby, [(:deny, "oo"), (:love, "MM"), (:explain, "ooo")]).believes(:trifled_with)
+  expect mind(:ashby, [(:explain, "ooo"), (:love, "MM")]).believes(:trifled_with)
+}
+
+test "a broken sentence is a puzzle, but a whole one that's meant for another isn't" {
+  expect mind(:bell, [(:praise, "-M")]).last_scrap?.quoted() == "“… well.”"
+  expect mind(:bell, [(:praise, "oo")]).last_scrap is none
+}
