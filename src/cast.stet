@@ -2,14 +2,14 @@
 
 pub type Ears = deaf | ordinary | sharp
 
-pub table Guest | title: Str      | ears: Ears {
-  bell          | "Miss Bell"     | :ordinary
-  dacre         | "Mr. Dacre"     | :ordinary
-  gore          | "General Gore"  | :deaf
-  eames         | "Mr. Eames"     | :ordinary
-  fitch         | "Mrs. Fitch"    | :sharp
-  crewe         | "Lady Crewe"    | :ordinary
-  ashby         | "Captain Ashby" | :ordinary
+pub table Guest | title: Str      | surname: Str | ears: Ears {
+  bell          | "Miss Bell"     | "Bell"       | :ordinary
+  dacre         | "Mr. Dacre"     | "Dacre"      | :ordinary
+  gore          | "General Gore"  | "Gore"       | :deaf
+  eames         | "Mr. Eames"     | "Eames"      | :ordinary
+  fitch         | "Mrs. Fitch"    | "Fitch"      | :sharp
+  crewe         | "Lady Crewe"    | "Crewe"      | :ordinary
+  ashby         | "Captain Ashby" | "Ashby"      | :ordinary
 }
 
 pub type Dancer = you | guest(Guest)
