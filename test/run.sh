@@ -2,5 +2,5 @@
 # Runs the built program, $PROGRAM, in an empty folder.
 set -eu
 
-"$PROGRAM" > out
-grep -qF 'Captain Ashby' out
+printf 'wait 2\nexplain\nwait all\n' | "$PROGRAM" > out
+grep -qF 'The fiddles stop' out

@@ -1,0 +1,35 @@
+// These tests run the real main on a simulated machine.
+import server/scenarios { becomes_true, run_command, start_command }
+
+fn with_game(scene: fn()) { scenarios.run(main, autostart: false, scene) }
+
+test "each line is answered before the next is read" with scenarios {
+  with_game(() => {
+    game = start_command("")
+    expect becomes_true(1s, () => game.stdout().ends_with("help, quit\n"))
+    expect game.stdout().contains("Turn 1 of 22")
+    game.type_text("wait 2\n")
+    expect becomes_true(1s, () => game.stdout().contains("Turn 3 of 22"))
+    game.type_text("quit\n")
+    expect game.wait_for_exit(1s) == 0
+  })
+}
+
+test "mistakes and questions take no time" with scenarios {
+  with_game(() => {
+    input = concat(["dance\n0\nwait 23\n\nhelp\ncard\npeople\nremarks\ntry 2\n", [0xff, '\n']])
+    result = run_command("", input: input)
+    expect result.exit_code == 0
+    expect result.stdout.count("That is not a step") == 3
+    expect result.stdout.contains("The dance has only 22 turns left.")
+    expect not result.stdout.contains("Turn 2 of")
+    expect result.stdout.ends_with("You plead a headache, and send for your cloak.\n")
+  })
+}
+
+test "the dance is chosen on the command line" with scenarios {
+  with_game(() => {
+    expect run_command("--dance magpie").stdout.contains("Turn 1 of 23: Great ring")
+    expect run_command("--dance waltz").exit_code == 2
+  })
+}

@@ -1,0 +1,99 @@
+// The evening as a dialogue: each command gets a page in reply.
+import ./ball { Ball, Utterance }
+import ./cast { Guest }
+import ./commands { Command, Turns }
+import ./dances { Dance }
+import ./page { Page }
+import ./remarks { Remark, caught_by }
+import ./screen
+import ./story
+
+const preview_turns = 6
+
+pub type Session { pub readonly ball: Ball, dance: Dance }
+
+pub fn Session.new(dance: Dance) -> Session { Session { ball: Ball.new(dance), dance } }
+
+pub fn Session.begin(edit self) -> Page {
+  var page = Page.new()
+  story.introduce(edit page, @dance)
+  page.paragraph("You have these remarks ready. Type people to learn who is who, or help.")
+  screen.list_remarks(edit page)
+  @show_turn(edit page)
+  page
+}
+
+// `command` is none for a line that wasn't understood.
+pub fn Session.answer(edit self, command: Command?) -> Page {
+  require not @ball.is_over()
+
+  var page = Page.new()
+  match command {
+    some(:say(remark)) => @say(edit page, remark)
+    some(:wait(turns)) => @wait(edit page, turns)
+    some(:wait_to_end) => @wait(edit page, @ball.upcoming.size)
+    some(:rehearse(remark)) => screen.draw_rehearsal(edit page, @ball.rehearse(remark))
+    some(:look) => @show_turn(edit page)
+    some(:card) => screen.draw_card(edit page, @ball, @ball.upcoming.size)
+    some(:remarks) => screen.list_remarks(edit page)
+    some(:people) => story.describe_people(edit page)
+    some(:help) => story.explain(edit page)
+    some(:quit) => page.paragraph("You plead a headache, and send for your cloak.")
+    none => page.paragraph("That is not a step that you know. Type help for those that you do.")
+  }
+
+  page
+}
+
+pub fn prompt() -> Page {
+  var page = Page.new()
+  page.gap()
+  page.line(
+    "Say "
+      + List.filled_by(Remark.all.size, at => "{at + 1} {Remark.all[at].name}").join(", ")
+      + "?"
+  )
+  page.line("Or: try N, wait, card, remarks, people, help, quit")
+  page
+}
+
+fn Session.say(edit self, edit page: Page, remark: Remark) {
+  utterance = @ball.say(remark)
+  screen.draw_pieces(edit page, utterance)
+  page.gap()
+  for guest in Guest.all {
+    if caught_by(guest, remark, utterance.meetings) is some(snatch) {
+      page.prose("{guest.title} catches {snatch.quoted()}", "  * ")
+    }
+  }
+
+  @show_turn(edit page)
+}
+
+fn Session.wait(edit self, edit page: Page, turns: Turns) {
+  left = @ball.upcoming.size
+  if turns > left {
+    page.paragraph("The dance has only {left.with_noun("turn", "turns")} left.")
+    return
+  }
+
+  page.gap()
+  for _ in 0..turns {
+    page.line("You dance with {@ball.wait().partner().title}, and say nothing.")
+  }
+
+  @show_turn(edit page)
+}
+
+fn Session.show_turn(edit self, edit page: Page) {
+  meeting = @ball.upcoming.first() else {
+    page.paragraph("The fiddles stop, the candles are put out, and the carriages are called.")
+    return
+  }
+
+  last_turn = @ball.danced.size + @ball.upcoming.size
+  page.heading("Turn {@ball.turn()} of {last_turn}: {meeting.figure.title}")
+  page.line("The caller: “{meeting.step.call}”")
+  screen.draw_floor(edit page, meeting)
+  screen.draw_card(edit page, @ball, preview_turns)
+}
