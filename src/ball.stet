@@ -2,6 +2,7 @@
 import ./cast { Guest }
 import ./dances { Dance, Meeting }
 import ./hearing { hears }
+import ./minds { Mind }
 import ./remarks { Remark, Snatch, caught_by }
 
 // A remark, and the meetings at which its pieces were spoken.
@@ -82,3 +83,5 @@ pub fn Ball.say(edit self, remark: Remark) -> Utterance {
 pub fn Ball.snatches(self, guest: Guest) -> List<Snatch> {
   @spoken.filter_map(utterance => caught_by(guest, utterance.remark, utterance.meetings))
 }
+
+pub fn Ball.mind(self, guest: Guest) -> Mind { Mind.of(guest, @snatches(guest)) }

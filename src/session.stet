@@ -1,10 +1,12 @@
 // The evening as a dialogue: each command gets a page in reply.
-import ./ball { Ball, Utterance }
+import ./ball { Ball }
 import ./cast { Guest }
 import ./commands { Command, Turns }
 import ./dances { Dance }
+import ./minds { is_whole }
 import ./page { Page }
-import ./remarks { Remark, caught_by }
+import ./reactions { reaction }
+import ./remarks { Remark }
 import ./screen
 import ./story
 
@@ -58,13 +60,13 @@ pub fn prompt() -> Page {
 }
 
 fn Session.say(edit self, edit page: Page, remark: Remark) {
+  before = copy @ball
   utterance = @ball.say(remark)
   screen.draw_pieces(edit page, utterance)
   page.gap()
-  for guest in Guest.all {
-    if caught_by(guest, remark, utterance.meetings) is some(snatch) {
-      page.prose("{guest.title} catches {snatch.quoted()}", "  * ")
-    }
+  for seen in Guest.all.filter_map(guest => reaction(before, utterance, guest)) {
+    words = if is_whole(seen.snatch) { "it all," } else { seen.snatch.quoted() }
+    page.prose("{seen.guest.title} catches {words} and {seen.gesture}.", "  * ")
   }
 
   @show_turn(edit page)

@@ -1,0 +1,21 @@
+import ./remarks { Remark }
+
+fn gesture(guest: Guest, turn: Int, remark: Remark) -> Text? {
+  var ball = Ball.new(:haste)
+  while ball.turn() < turn { _ = ball.wait() }
+  reaction(ball, ball.rehearse(remark), guest)?.gesture
+}
+
+test "one sentence gets a different response from each part of its audience" {
+  expect gesture(:eames, 2, :deny) == "bows, in case it was a compliment"
+  expect gesture(:ashby, 2, :deny) == "goes white, and dances on with dreadful correctness"
+  expect gesture(:fitch, 2, :deny) is none
+}
+
+test "the Captain won't be made love to while he thinks you engaged" {
+  expect gesture(:ashby, 4, :love) == "looks toward Mr. Dacre, and lets your hand fall"
+}
+
+test "a compliment to someone else is politely ignored" {
+  expect gesture(:ashby, 4, :praise) == "affects not to have been listening"
+}
