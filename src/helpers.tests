@@ -1,4 +1,6 @@
+import ./ball { Ball }
 import ./cast { Guest }
+import ./dances { Dance }
 import ./minds { Mind }
 import ./remarks { Remark, Snatch }
 
@@ -17,4 +19,17 @@ pub fn snatch(listener: Guest, remark: Remark, pieces: Str) -> Snatch {
 
 pub fn mind(owner: Guest, caught: [(Remark, Str)]) -> Mind {
   Mind.of(owner, caught.map(((remark, pieces)) => snatch(owner, remark, pieces)))
+}
+
+// Plays a whole dance, beginning each remark at its turn, and otherwise keeping silent.
+pub fn play(dance: Dance, plan: [(Int, Remark)]) -> Ball {
+  var ball = Ball.new(dance)
+  for (turn, remark) in plan {
+    while ball.turn() < turn { _ = ball.wait() }
+    expect ball.turn() == turn
+    _ = ball.say(remark)
+  }
+
+  while not ball.is_over() { _ = ball.wait() }
+  ball
 }

@@ -1,0 +1,67 @@
+// What each guest resolves to do, and what comes of it.
+import ./ball { Ball }
+import ./minds { Mind }
+
+// What the Captain does in the morning.
+pub type Suit = proposes | stays | parts_friends | rebuffed | misunderstands
+
+// Of all that he takes to heart, he goes by the last.
+fn feels_rebuffed(captain: Mind) -> Bool {
+  last =
+    captain.beliefs.last_where(belief => belief.snatch.remark is :love | :beg) else return false
+  last.notion is :loves_another | :loves_nobody | :spurned | :dismissed
+}
+
+pub fn suit(captain: Mind) -> Suit {
+  // He never proposes while he's mistaken, or unless he has been told that he's loved.
+  claim if result == :proposes {
+    captain.believes(:free) and captain.believes(:bells_letter) and captain.believes(:loved)
+  }
+
+  if feels_rebuffed(captain) { return :rebuffed }
+  if captain.acquits_you() and captain.believes(:loved) { return :proposes }
+  if captain.acquits_you() and captain.believes(:trifled_with) { return :stays }
+  if captain.believes(:asked_to_stay) { return :stays }
+  if captain.acquits_you() { :parts_friends } else { :misunderstands }
+}
+
+pub fn would_consent(aunt: Mind) -> Bool {
+  aunt.believes(:threatened) or (aunt.believes(:dacre_worthy) and not aunt.believes(:insulted))
+}
+
+pub fn means_to_tell(gossip: Mind) -> Bool {
+  gossip.believes(:bells_letter) and not gossip.believes(:secret_kept)
+}
+
+pub fn is_put_off(curate: Mind) -> Bool {
+  curate.beliefs.any(
+    belief => belief.notion is :engaged | :loves_another | :spurned | :dismissed | :insulted
+      | :threatened
+  )
+}
+
+// What becomes of Miss Bell and Mr. Dacre.
+pub type Romance = blessed | still_secret | forbidden | exposed
+
+pub fn romance(aunt: Mind, gossip: Mind) -> Romance {
+  // Miss Bell never suffers unless one of these two learned her secret.
+  claim if result is :forbidden | :exposed {
+    aunt.believes(:bells_letter) or gossip.believes(:bells_letter)
+  }
+
+  if aunt.believes(:bells_letter) {
+    return if would_consent(aunt) { :blessed } else { :forbidden }
+  }
+
+  if means_to_tell(gossip) { :exposed } else { :still_secret }
+}
+
+pub data Outcome { suit: Suit, romance: Romance, is_rid_of_curate: Bool }
+
+pub fn Outcome.of(ball: Ball) -> Outcome {
+  Outcome {
+    suit: suit(ball.mind(:ashby)),
+    romance: romance(ball.mind(:crewe), ball.mind(:fitch)),
+    is_rid_of_curate: is_put_off(ball.mind(:eames)),
+  }
+}

@@ -1,0 +1,76 @@
+import ./dances { Dance }
+import ./helpers { mind, play }
+import ./remarks { Remark }
+
+// These are spoilers.
+fn happiest_plan(dance: Dance) -> List<(Int, Remark)> {
+  match dance {
+    :haste => [(12, :deny), (16, :explain), (19, :vouch), (21, :love)]
+    :aunt => [(1, :vouch), (5, :explain), (10, :deny), (18, :love)]
+    :magpie => [(3, :explain), (7, :vouch), (9, :love), (11, :deny), (18, :love)]
+  }
+}
+
+fn discreet_plan(dance: Dance) -> List<(Int, Remark)> {
+  match dance {
+    :haste => [(9, :explain), (12, :deny), (17, :love)]
+    :aunt => [(10, :deny), (12, :explain), (18, :love)]
+    :magpie => [(4, :deny), (6, :deny), (12, :explain), (15, :secret), (18, :love)]
+  }
+}
+
+test "every dance can end in two weddings" {
+  dance = each(Dance.all)
+  expect Outcome.of(play(dance, happiest_plan(dance)))
+    == Outcome { suit: :proposes, romance: :blessed, is_rid_of_curate: true }
+}
+
+test "in every dance, you can win the Captain and keep the secret" {
+  dance = each(Dance.all)
+  expect Outcome.of(play(dance, discreet_plan(dance)))
+    == Outcome { suit: :proposes, romance: :still_secret, is_rid_of_curate: true }
+}
+
+test "silence loses the Captain, and keeps the curate" {
+  expect Outcome.of(play(each(Dance.all), []))
+    == Outcome { suit: :misunderstands, romance: :still_secret, is_rid_of_curate: false }
+}
+
+test "the Captain's lesser endings" {
+  cleared: List<(Remark, Str)> = [(:deny, "oo"), (:explain, "ooo")]
+  expect suit(mind(:ashby, cleared)) == :parts_friends
+  expect suit(mind(:ashby, [(:deny, "MM")])) == :misunderstands
+  expect suit(mind(:ashby, [(:love, "MM")])) == :misunderstands
+  expect suit(mind(:ashby, [(:beg, "MM")])) == :stays
+  expect suit(mind(:ashby, [(:love, "MM"), (:deny, "oo"), (:explain, "ooo")])) == :stays
+  expect suit(mind(:ashby, cleared + [(:love, "MM"), (:deny, "-o")])) == :misunderstands
+}
+
+test "the Captain goes by your last word" {
+  expect suit(mind(:ashby, [(:deny, "oo"), (:explain, "ooo"), (:love, "MM"), (:beg, "-M")]))
+    == :rebuffed
+  expect suit(mind(:ashby, [(:deny, "oo"), (:explain, "ooo"), (:beg, "-M"), (:love, "MM")]))
+    == :proposes
+}
+
+test "an aunt who knows must be persuaded and not slighted, or else frightened" {
+  gossip = mind(:fitch, [])
+  expect romance(mind(:crewe, [(:explain, "MMM")]), gossip) == :forbidden
+  expect romance(mind(:crewe, [(:explain, "MMM"), (:vouch, "MM")]), gossip) == :blessed
+  expect romance(mind(:crewe, [(:explain, "MMM"), (:vouch, "MM"), (:praise, "M-")]), gossip)
+    == :forbidden
+  expect romance(mind(:crewe, [(:explain, "MMM"), (:secret, "M--")]), gossip) == :blessed
+}
+
+test "Mrs. Fitch is silenced by a promise, and not by a threat" {
+  aunt = mind(:crewe, [])
+  expect romance(aunt, mind(:fitch, [(:explain, "ooo")])) == :exposed
+  expect romance(aunt, mind(:fitch, [(:explain, "ooo"), (:secret, "MMM")])) == :still_secret
+  expect romance(aunt, mind(:fitch, [(:explain, "ooo"), (:secret, "MM-")])) == :exposed
+}
+
+test "the curate can be put off, and encouraged again" {
+  expect is_put_off(mind(:eames, [(:deny, "-o")]))
+  expect not is_put_off(mind(:eames, [(:deny, "-o"), (:deny, "oo")]))
+  expect not is_put_off(mind(:eames, [(:love, "M-")]))
+}
