@@ -1,4 +1,5 @@
 // The evening as a dialogue: each command gets a page in reply.
+import ./asides { aside }
 import ./ball { Ball }
 import ./cast { Guest }
 import ./commands { Command, Turns }
@@ -12,7 +13,11 @@ import ./story
 
 const preview_turns = 6
 
-pub type Session { pub readonly ball: Ball, dance: Dance }
+pub type Session {
+  pub readonly ball: Ball,
+  dance: Dance,
+  last_asides: Map<Guest, Text> = Map(),  // Kept so that guests don't repeat themselves.
+}
 
 pub fn Session.new(dance: Dance) -> Session { Session { ball: Ball.new(dance), dance } }
 
@@ -81,7 +86,9 @@ fn Session.wait(edit self, edit page: Page, turns: Turns) {
 
   page.gap()
   for _ in 0..turns {
-    page.line("You dance with {@ball.wait().partner().title}, and say nothing.")
+    partner = @ball.wait().partner()
+    page.line("You dance with {partner.title}, and say nothing.")
+    @let_speak(edit page, partner)
   }
 
   @show_turn(edit page)
@@ -97,5 +104,15 @@ fn Session.show_turn(edit self, edit page: Page) {
   page.heading("Turn {@ball.turn()} of {last_turn}: {meeting.figure.title}")
   page.line("The caller: “{meeting.step.call}”")
   screen.draw_floor(edit page, meeting)
+  page.gap()
+  @let_speak(edit page, meeting.partner())
   screen.draw_card(edit page, @ball, preview_turns)
+}
+
+fn Session.let_speak(edit self, edit page: Page, partner: Guest) {
+  mind = @ball.mind(partner)
+  words = aside(mind)
+  if @last_asides.get(partner) == words { return }
+  @last_asides[partner] = words
+  page.prose("{partner.title} murmurs, “{words}”", "  ")
 }
