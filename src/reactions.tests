@@ -12,7 +12,7 @@ test "one sentence gets a different response from each part of its audience" {
   expect gesture(:fitch, 2, :deny) is none
 }
 
-test "the Captain won't be made love to while he thinks you engaged" {
+test "the Captain shrinks from a declaration while he thinks you engaged" {
   expect gesture(:ashby, 4, :love) == "looks toward Mr. Dacre, and lets your hand fall"
 }
 
