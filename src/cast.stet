@@ -2,6 +2,7 @@
 
 pub type Ears = deaf | ordinary | sharp
 
+// Letters are opened in this order, so the Captain comes last.
 pub table Guest | title: Str      | surname: Str | ears: Ears {
   bell          | "Miss Bell"     | "Bell"       | :ordinary
   dacre         | "Mr. Dacre"     | "Dacre"      | :ordinary

@@ -1,8 +1,12 @@
 // A Word Between Figures: a conversation in the course of a country dance.
 import cli
 import io
+import ./ball { Ball }
+import ./cast { Guest }
 import ./commands { Command }
 import ./dances { Dance }
+import ./morning
+import ./outcome { Outcome }
 import ./page { Page }
 import ./session { Session }
 
@@ -32,6 +36,26 @@ fn play(dance: Dance) {
     print(evening.answer(command))
     if command == :quit { return }
   }
+
+  read_post(edit input, evening.ball, dance)
+}
+
+// Pauses before each letter. Once the input has ended, the rest follow without waiting.
+fn read_post(edit input: io.Reader, ball: Ball, dance: Dance) {
+  var has_input = true
+  for writer in Guest.all {
+    if has_input {
+      Console.print("\nThe morning brings a letter from {writer.title}. Press Enter to open it.")
+      match input.read_line() {
+        some(line) => if commands.parse(line.utf8_lossy()) == :quit { return }
+        none => has_input = false
+      }
+    }
+
+    print(morning.open_letter(ball, writer))
+  }
+
+  print(morning.epilogue(dance, Outcome.of(ball)))
 }
 
 fn main() -> u8 {

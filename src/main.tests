@@ -33,3 +33,23 @@ test "the dance is chosen on the command line" with scenarios {
     expect run_command("--dance waltz").exit_code == 2
   })
 }
+
+test "a whole evening, and the morning after" with scenarios {
+  with_game(() => {
+    result = run_command("", input: "wait 8\nexplain\ndeny\nwait 3\nlove\nwait all\n")
+    expect result.exit_code == 0 and result.stderr == ""
+    expect result.stdout.count("── From ") == 7
+    expect result.stdout.contains("You go down to the gate")
+    expect result.stdout.contains("Handsomely danced.")
+    expect result.stdout.ends_with("--dance aunt\n")
+    expect result.stdout.lines().all(line => line.char_count() <= 80)
+  })
+}
+
+test "each letter waits to be opened, and the rest can be left" with scenarios {
+  with_game(() => {
+    result = run_command("", input: "wait all\n\n\nquit\n")
+    expect result.stdout.count("── From ") == 2
+    expect not result.stdout.contains("What came of it")
+  })
+}

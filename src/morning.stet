@@ -1,0 +1,62 @@
+// The morning after: seven letters, and then what came of them.
+import ./ball { Ball }
+import ./cast { Guest }
+import ./dances { Dance }
+import ./letters { letter }
+import ./outcome { Outcome, Romance, Suit }
+import ./page { Page }
+
+pub fn open_letter(ball: Ball, writer: Guest) -> Page {
+  var page = Page.new()
+  page.heading("From {writer.title}")
+  for paragraph in letter(ball.mind(writer)) { page.paragraph(paragraph, "  ") }
+  page
+}
+
+table suit_ending(suit: Suit) -> Str {
+  :proposes       => "You go down to the gate without your bonnet, and are married in June."
+  :stays          => "The Captain stays a week. Much may be said in a week, sitting down."
+  :parts_friends  => "The Captain sails, thinking well of you, and never knowing the rest."
+  :rebuffed       => "The Captain sails, believing that you sent him."
+  :misunderstands => "The Captain sails, and sends a fish slice for your wedding to Mr. Dacre."
+}
+
+table romance_ending(romance: Romance) -> Str {
+  :blessed      => "Miss Bell marries Mr. Dacre, with her aunt in the front pew."
+  :still_secret => "Miss Bell's secret is safe, and you are still carrying the letters."
+  :forbidden    => "Miss Bell is sent to Caithness, on the strength of what her aunt heard you say."
+  :exposed      => "Mrs. Fitch tells Lady Crewe over the muffins, and Miss Bell is sent to Caithness."
+}
+
+table verdict(suit: Suit, romance: Romance, is_rid_of_curate: Bool) -> Str {
+  :proposes | :blessed                  | true  => "A perfect figure. It could not have been better danced."
+  :proposes | :still_secret             | true  => "Handsomely danced. A bolder woman might have made it two weddings."
+  :proposes | :blessed or :still_secret | false => "Happily danced, but for one long afternoon."
+  :proposes | _                         | _     => "You have your happiness, and your friend has paid for it."
+  _         | :blessed                  | _     => "You have made a match, though not your own."
+  :stays    | _                         | _     => "The music has stopped, but the dance is not quite over."
+  _         | :still_secret             | _     => "So much was left unsaid."
+  _         | _                         | _     => "It might have been better to sit this one out."
+}
+
+pub fn epilogue(dance: Dance, ending: Outcome) -> Page {
+  var page = Page.new()
+  page.heading("What came of it")
+  page.gap()
+  page.prose(suit_ending(ending.suit), "  * ")
+  page.prose(romance_ending(ending.romance), "  * ")
+  page.prose(
+    if ending.is_rid_of_curate {
+      "Mr. Eames is accepted by the fourth Miss Pratt."
+    } else {
+      "Mr. Eames proposes for three hours, and takes your refusal as encouragement."
+    },
+    "  * ",
+  )
+  page.paragraph(verdict(ending.suit, ending.romance, ending.is_rid_of_curate))
+  if ending.suit == :proposes and Dance.all.get(Int(dance) + 1) is some(next) {
+    page.paragraph("For a harder evening, ask for {next.title}: --dance {next.name}")
+  }
+
+  page
+}
