@@ -48,10 +48,10 @@ table on_a_scrap(writer: Guest) -> Str {
 
 table on_silence(writer: Guest) -> Str {
   :ashby => "I thought last night that you might have something to say to me. I was mistaken."
-  :bell  => "We had not a word together all evening, and I had saved so many."
-  :crewe => "You troubled me with no conversation last night. I wish that it were commoner."
-  :dacre => "I had no word from you last night, but then I was looking elsewhere."
-  :eames => "You said nothing to me last night, and I understood all that you meant by it."
+  :bell  => "We had hardly a word together all evening, and I had saved so many."
+  :crewe => "You troubled me with little conversation. I wish that it were commoner."
+  :dacre => "I had hardly a word from you last night, but then I was looking elsewhere."
+  :eames => "You said so little to me, and I understood all that you meant by it."
   :fitch => "I had not one thing worth repeating from you all night. I call it unneighbourly."
   :gore  => "Heard nothing. Capital evening."
 }

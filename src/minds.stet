@@ -1,7 +1,7 @@
 // What a guest makes of the words that they caught. A Mind is built from one guest's snatches and
 // nothing else, and all that the guest does or writes is worked out from it.
 import ./cast { Guest }
-import ./remarks { Snatch }
+import ./remarks { Remark, Snatch }
 
 // What a listener can come away believing of the player.
 pub type Notion =
@@ -50,7 +50,7 @@ pub data Belief { notion: Notion, snatch: Snatch }
 pub type Mind {
   pub readonly owner: Guest,
   pub readonly beliefs: List<Belief> = [],  // At most one for each remark, oldest first.
-  pub readonly last_scrap: Snatch? = none,  // The latest words that made no sense.
+  pub readonly last_scrap: Snatch? = none,  // The latest words that still make no sense.
 }
 
 pub fn Mind.of(owner: Guest, snatches: [Snatch]) -> Mind {
@@ -68,7 +68,8 @@ pub fn Mind.of(owner: Guest, snatches: [Snatch]) -> Mind {
     if mind.sense_of(snatch) is some(notion) {
       mind.beliefs.retain(belief => belief.snatch.remark != snatch.remark)
       mind.beliefs.push(Belief { notion, snatch })
-    } else if not is_whole(snatch) {
+      if mind.last_scrap?.remark == snatch.remark { mind.last_scrap = none }
+    } else if not is_whole(snatch) and not mind.has_view_on(snatch.remark) {
       mind.last_scrap = snatch
     }
   }
@@ -91,6 +92,10 @@ pub fn Mind.sense_of(self, snatch: Snatch) -> Notion? {
 
 pub fn Mind.believes(self, notion: Notion) -> Bool {
   @beliefs.any(belief => belief.notion == notion)
+}
+
+fn Mind.has_view_on(self, remark: Remark) -> Bool {
+  @beliefs.any(belief => belief.snatch.remark == remark)
 }
 
 // There are two things against the player: the report of her engagement, and the letter.

@@ -1,5 +1,4 @@
 import ./helpers { mind }
-import ./remarks { Remark }
 
 fn notions(owner: Guest, caught: [(Remark, Str)]) -> List<Notion> {
   mind(owner, caught).beliefs.map(belief => belief.notion)
@@ -55,4 +54,10 @@ test "the Captain believes a declaration only once he has both the denial and th
 test "a broken sentence is a puzzle, but a whole one that's meant for another isn't" {
   expect mind(:bell, [(:praise, "-M")]).last_scrap?.quoted() == "“… well.”"
   expect mind(:bell, [(:praise, "oo")]).last_scrap is none
+}
+
+test "nobody puzzles over a scrap of something that they understood at another time" {
+  expect mind(:ashby, [(:deny, "M-"), (:deny, "MM")]).last_scrap is none
+  expect mind(:ashby, [(:deny, "MM"), (:deny, "M-")]).last_scrap is none
+  expect mind(:ashby, [(:vouch, "M-"), (:deny, "MM")]).last_scrap is not none
 }

@@ -18,7 +18,7 @@ table suit_ending(suit: Suit) -> Str {
   :stays          => "The Captain stays a week. Much may be said in a week, sitting down."
   :parts_friends  => "The Captain sails, thinking well of you, and never knowing the rest."
   :rebuffed       => "The Captain sails, believing that you sent him."
-  :misunderstands => "The Captain sails, and sends a fish slice for your wedding to Mr. Dacre."
+  :misunderstands => "The Captain sails, still believing that your heart is Mr. Dacre's."
 }
 
 table romance_ending(romance: Romance) -> Str {

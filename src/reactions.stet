@@ -44,10 +44,13 @@ table gesture_at(guest: Guest, notion: Notion) -> Str {
   :ashby | :asked_to_stay                            => "glances at the clock as at an enemy"
   :ashby | :loves_nobody or :spurned or :dismissed   => "takes it as he would take a splinter, standing"
   :bell  | :engaged                                  => "stares at you with filling eyes"
+  :bell  | :free                                     => "nods rather too hard"
+  :bell  | :her_letter                               => "squeezes her fan until it cracks"
   :bell  | :bells_letter                             => "looks quickly to see where her aunt is"
   :bell  | :dacre_mercenary                          => "treads on your hem, not by accident"
   :bell  | :dacre_worthy                             => "glows like a lamp"
   :dacre | :engaged or :loved                        => "looks about him for a door"
+  :dacre | :free                                     => "sags with relief"
   :dacre | :bells_letter                             => "puts a hand over his breast pocket"
   :dacre | :dacre_mercenary                          => "hides his darned cuff"
   :dacre | :dacre_worthy                             => "grows an inch"
