@@ -34,6 +34,9 @@ pub fn Session.begin(edit self) -> Page {
 pub fn Session.answer(edit self, command: Command?) -> Page {
   require not @ball.is_over()
 
+  // Only speaking and waiting move the dance on.
+  claim command is some(:say(_) | :wait(_) | :wait_to_end) or @ball == old @ball
+
   var page = Page.new()
   match command {
     some(:say(remark)) => @say(edit page, remark)
