@@ -31,3 +31,30 @@ test "only speaking and waiting take time, and no line is too wide" (
     }
   }
 }
+
+// In a list of choices, none stands for a turn of silence.
+test "the printed card names the partners who are then printed, turn by turn" (
+  dance: Dance,
+  choices: List<Remark?>,
+) {
+  var evening = Session.new(dance), printed = List<Text>()
+  card = evening.answer(:card).lines[2..].map(named_guest)
+  for choice in choices {
+    if evening.ball.is_over() { break }
+    printed += evening.answer(if choice is some(remark) { :say(remark) } else { :wait(1) }).lines
+  }
+
+  if not evening.ball.is_over() { printed += evening.answer(:wait_to_end).lines }
+  met = printed.filter(line => {
+    line.starts_with("You dance with ")
+      or Guest.all.any(guest => line.starts_with("  to {guest.title} "))
+  })
+
+  expect met.map(named_guest) == card
+}
+
+// Returns the first guest that a line gives by their full title.
+fn named_guest(line: Str) -> Guest {
+  named = Guest.all.filter(guest => line.contains(guest.title))
+  named.min_by(guest => line.find_bytes(guest.title) else 0) else panic("no guest is named")
+}

@@ -1,6 +1,27 @@
 #!/bin/sh
-# Runs the built program, $PROGRAM, in an empty folder.
+# Plays the built program, $PROGRAM, in an empty folder.
 set -eu
 
-printf 'wait 2\nexplain\nwait all\n' | "$PROGRAM" > out
-grep -qF 'The fiddles stop' out
+expect_text() {
+  grep -qF -- "$1" out || { echo "expected '$1', but the game ended: $(tail out)"; exit 1; }
+}
+
+# The happiest ending of each dance.
+printf 'wait 11\n1\nwait 2\n2\n5\n3\n' | "$PROGRAM" > out
+expect_text 'A perfect figure.'
+printf '5\nwait 2\n2\nwait 2\n1\nwait 6\n3\nwait all\n' | "$PROGRAM" --dance aunt > out
+expect_text 'A perfect figure.'
+printf 'wait 2\n2\nwait\n5\n3\n1\nwait 5\n3\nwait all\n' | "$PROGRAM" --dance magpie > out
+expect_text 'A perfect figure.'
+
+# A line of 10 MB and 50,000 other mistakes cost no turn.
+{
+  head -c 10000000 /dev/zero | tr '\0' x
+  yes pirouette | head -n 50000
+  echo 'wait 22'
+} | "$PROGRAM" > out
+expect_text 'So much was left unsaid.'
+
+# With no input at all, it says good night.
+"$PROGRAM" < /dev/null > out
+expect_text 'You plead a headache'
