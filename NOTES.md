@@ -15,3 +15,24 @@ SPEC.md is a short brief, so these were decided here. The owner may want them ot
 4. Once I begin a sentence, it goes on, a piece at each turn, to whoever arrives next.
 5. Every dance can be brought to the happiest ending, and keeping silent never gets me there.
 6. A typing mistake, or a look at the card, never costs me a turn.
+
+## Other rules
+- Guests respond when a sentence ends, with a gesture. Their murmured replies are for the player
+  alone, come when a turn is shown or waited through, and aren't repeated until they change.
+- Pieces from separate sentences are never joined together.
+- A personal remark belongs to whoever has the player's hand at the words that matter: the last
+  piece of `love` and `beg`, and the first of `praise` and `secret`.
+- On each subject, a guest believes the latest words that made sense, but Miss Bell's secret can't
+  be unheard. A letter quotes those words, and the latest scrap that still makes no sense.
+- The Captain believes a declaration only if he already has the denial and the explanation. If the
+  last thing that he took to heart was a rebuff, he leaves. Otherwise he stays a week if he was
+  begged to, or if he was told too early that he's loved and has since learned the truth.
+- Lady Crewe, if she learns the secret, consents only if she thinks well of Mr. Dacre and isn't
+  insulted, or if she fears for her own secret. Once she knows, Mrs. Fitch's news changes nothing.
+- Mrs. Fitch tells Miss Bell's secret unless she has been promised that her own is safe.
+- Mr. Eames proposes unless he believes in a rival, or that he was spurned, dismissed, insulted or
+  threatened.
+- A `wait` for more turns than are left is refused. An empty line shows the turn again.
+- If the input ends during the dance, that's quitting. If it ends afterward, the remaining letters
+  are printed without a pause. Every ending exits with 0, and a wrong option or unreadable input
+  with 2.
