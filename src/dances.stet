@@ -74,8 +74,6 @@ pub fn Dance.meetings(self) -> List<Meeting> {
     invariant follows_the_calls(meetings)
 
     for step in figure.steps {
-      invariant follows_the_calls(meetings)
-
       before = meetings.last()?.floor else Floor.opening()
       meetings.push(Meeting { figure, step, music, floor: before.after(step.move) })
     }

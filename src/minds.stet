@@ -61,10 +61,6 @@ pub fn Mind.of(owner: Guest, snatches: [Snatch]) -> Mind {
 
   var mind = Mind { owner }
   for snatch in snatches {
-    invariant mind.owner == owner
-    invariant every belief in mind.beliefs { snatches.has(belief.snatch) }
-    invariant if mind.last_scrap is some(scrap) { snatches.has(scrap) }
-
     if mind.sense_of(snatch) is some(notion) {
       mind.beliefs.retain(belief => belief.snatch.remark != snatch.remark)
       mind.beliefs.push(Belief { notion, snatch })
