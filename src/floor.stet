@@ -2,7 +2,6 @@
 //
 //     top   0 1 2 3   bottom
 //           4 5 6 7
-import arrays
 import ./cast { Dancer, Guest }
 
 pub type Place = Int where 0 <= it <= 7
@@ -57,7 +56,19 @@ pub fn Floor.opening() -> Floor {
 pub fn Floor.after(self, move: Move) -> Floor {
   claim every place: Place { result.dancers[place] == @dancers[move.from[place]] }
 
-  Floor { dancers: arrays.map(move.from, place => @dancers[place]) }
+  (was, from) = (@dancers, move.from)
+  Floor {
+    dancers: [
+      was[from[0]],
+      was[from[1]],
+      was[from[2]],
+      was[from[3]],
+      was[from[4]],
+      was[from[5]],
+      was[from[6]],
+      was[from[7]],
+    ],
+  }
 }
 
 pub fn Floor.place_of(self, dancer: Dancer) -> Place {
