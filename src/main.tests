@@ -53,3 +53,10 @@ test "each letter waits to be opened, and the rest can be left" with scenarios {
     expect not result.stdout.contains("What came of it")
   })
 }
+
+test "Mr. Eames still wonders at a scrap, though a later one was cleared up" with scenarios {
+  with_game(() => {
+    result = run_command("", input: "praise\nwait 4\ndeny\nwait 4\ndeny\nwait all\n")
+    expect result.stdout.contains("“… well.” Your confusion in my presence was very natural.")
+  })
+}

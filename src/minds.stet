@@ -64,12 +64,12 @@ pub fn Mind.of(owner: Guest, snatches: [Snatch]) -> Mind {
     if mind.sense_of(snatch) is some(notion) {
       mind.beliefs.retain(belief => belief.snatch.remark != snatch.remark)
       mind.beliefs.push(Belief { notion, snatch })
-      if mind.last_scrap?.remark == snatch.remark { mind.last_scrap = none }
-    } else if not is_whole(snatch) and not mind.has_view_on(snatch.remark) {
-      mind.last_scrap = snatch
     }
   }
 
+  // This comes last, since later words may clear up one scrap and leave an earlier one.
+  mind.last_scrap =
+    snatches.last_where(snatch => not is_whole(snatch) and not mind.has_view_on(snatch.remark))
   mind
 }
 

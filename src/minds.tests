@@ -61,3 +61,36 @@ test "nobody puzzles over a scrap of something that they understood at another t
   expect mind(:ashby, [(:deny, "MM"), (:deny, "M-")]).last_scrap is none
   expect mind(:ashby, [(:vouch, "M-"), (:deny, "MM")]).last_scrap is not none
 }
+
+test "a scrap that's cleared up leaves an earlier one still puzzling" {
+  expect mind(:ashby, [(:vouch, "M-"), (:deny, "M-"), (:deny, "MM")]).last_scrap?.quoted()
+    == "“Only a fool would say …”"
+}
+
+type Mark = to_me | overheard | missed
+
+// Makes a snatch of the right length for its remark.
+fn marked(owner: Guest, remark: Remark, marks: [Mark; 3]) -> Snatch {
+  pieces = marks[..remark.pieces.size].map(mark => "Mo-"[Int(mark)..Int(mark) + 1]).join("")
+  helpers.snatch(owner, remark, pieces)
+}
+
+test "a mind keeps the latest sense on each subject, and the latest scrap on any other" (
+  owner: Guest,
+  caught: List<(Remark, [Mark; 3])>,
+) {
+  snatches = caught.map(((remark, marks)) => marked(owner, remark, marks))
+  var quoted = List<Snatch>(), scraps = List<Snatch>()
+  for at, snatch in reverse snatches {
+    if plain_sense(owner, snatch) is none {
+      if caught[at].1[..snatch.remark.pieces.size].has(:missed) { scraps.push(snatch) }
+    } else if quoted.all(later => later.remark != snatch.remark) {
+      quoted.insert(0, snatch)
+    }
+  }
+
+  concluded = Mind.of(owner, snatches)
+  expect concluded.beliefs.map(belief => belief.snatch) == quoted
+  expect concluded.last_scrap
+    == scraps.first_where(scrap => quoted.all(understood => understood.remark != scrap.remark))
+}
