@@ -1,3 +1,7 @@
+import ./figures { Step }
+import ./floor { Floor }
+import ./reading { floor_lines, read_card, read_floor }
+
 fn reply(edit evening: Session, command: Command) -> Text {
   evening.answer(command).lines.join("\n")
 }
@@ -57,4 +61,67 @@ test "the printed card names the partners who are then printed, turn by turn" (
 fn named_guest(line: Str) -> Guest {
   named = Guest.all.filter(guest => line.contains(guest.title))
   named.min_by(guest => line.find_bytes(guest.title) else 0) else panic("no guest is named")
+}
+
+// Keeps silent through a dance, and returns what's printed as each turn begins.
+fn printed_turns(dance: Dance) -> List<List<Text>> {
+  var evening = Session.new(dance)
+  var turns: List<List<Text>> = [evening.begin().lines]
+  while evening.ball.upcoming.size > 1 { turns.push(evening.answer(:wait(1)).lines) }
+  turns
+}
+
+test "each printed floor has all eight dancers, where the printed call sends them" {
+  var before = copy Floor.opening().dancers[..]
+  for lines in printed_turns(each(Dance.all)) {
+    dancers = read_floor(lines).map(place => place.0)
+    expect dancers.size == 8 and dancers.has(:you)
+    expect Guest.all.all(guest => dancers.has(:guest(guest)))
+
+    call = floor_lines(lines)[1]
+    step = Step.all.first_where(step => call == "The caller: “{step.call}”") else panic("no call")
+    expect dancers == step.move.from.map(from => before[from])
+    you = dancers.find(:you) else panic("you aren't drawn")
+    expect read_floor(lines)[step.hold.partner[you]].1 == :partner
+    before = dancers
+  }
+}
+
+test "each turn's heading, floor and card keep the promises of the opening card" {
+  dance = each(Dance.all)
+  var evening = Session.new(dance)
+  promised = read_card(evening.answer(:card).lines)
+  turns = printed_turns(dance)
+  expect turns.size == promised.size
+  for at, row in promised {
+    expect row.turn == at + 1
+    expect floor_lines(turns[at])[0].starts_with("── Turn {at + 1} of {turns.size}: {row.figure} ─")
+    expect read_card(turns[at]) == promised[at..].first_items(6)
+    for (dancer, marking) in read_floor(turns[at]) {
+      :guest(guest) = dancer else continue
+      expect (marking == :partner) == (guest == row.partner)
+      expect (marking == :overhears) == row.overhearers.has(guest)
+    }
+  }
+}
+
+test "the card lists just those whom the help page says can overhear, from where they're drawn" {
+  for lines in printed_turns(each(Dance.all)) {
+    row = read_card(lines)[0]
+    dancers = read_floor(lines).map(place => place.0)
+    you = dancers.find(:you) else panic("you aren't drawn")
+    for place, dancer in dancers {
+      :guest(guest) = dancer else continue
+      apart = (place % 4 - you % 4).abs() + if (place < 4) == (you < 4) { 0 } else { 1 }
+      reach = match row.band[..] {
+        "loud" => 0
+        "gentle" => 1
+        "hushed" => 4
+        else => panic("not a band")
+      }
+
+      is_in_reach = apart <= if guest == :fitch { reach + 1 } else { reach }
+      expect row.overhearers.has(guest) == (is_in_reach and guest != :gore and guest != row.partner)
+    }
+  }
 }
