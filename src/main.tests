@@ -1,5 +1,8 @@
 // These tests run the real main on a simulated machine.
 import server/scenarios { becomes_true, run_command, start_command }
+import ./model { Action, Model }
+import ./reading { unwrapped }
+import ./remarks { Remark }
 
 fn with_game(scene: fn()) { scenarios.run(main, autostart: false, scene) }
 
@@ -59,4 +62,52 @@ test "Mr. Eames still wonders at a scrap, though a later one was cleared up" wit
     result = run_command("", input: "praise\nwait 4\ndeny\nwait 4\ndeny\nwait all\n")
     expect result.stdout.contains("“… well.” Your confusion in my presence was very natural.")
   })
+}
+
+// Types the actions and dances to the end. All that's printed after the opening has to be what the
+// model expects.
+fn expect_as_modelled(dance: Dance, actions: [Action]) {
+  var expected = List<Text>(), input = "", model = Model.new(dance)
+  for action in actions + [Action.wait_to_end] {
+    if model.is_over() { break }
+    input.add("{action.typed()}\n")
+    expected.push(unwrapped(model.reply(action)))
+  }
+
+  expected[expected.size - 1].add(" {unwrapped(model.morning())}")
+  result = run_command("--dance {dance.name}", input: input + "\n".repeat(Guest.all.size))
+  expect result.exit_code == 0 and result.stderr == ""
+  printed =
+    unwrapped([result.stdout.replace("─", "")]).split_text(unwrapped(session.prompt().lines))
+  replies = printed.map(reply => reply.trim())[1..]
+  for at, reply in expected {
+    expect replies.get(at) == unwrapped([reply.replace("─", "")])
+  }
+
+  expect replies.size == expected.size
+}
+
+test "the General and Mrs. Fitch know nothing of what only the Captain heard" with scenarios {
+  with_game(() => {
+    printed = run_command("", input: "wait 2\nexplain\nwait all\n").stdout
+    expect printed.contains("Miss Bell catches “… that I gave Mr. Dacre …”")
+    expect printed.contains("Mrs. Fitch murmurs, “You may tell me anything")
+    expect not printed.contains("Mrs. Fitch murmurs, “Miss Bell!")
+    expect printed.contains("Report on last night's action.\n\n  Heard nothing. Capital evening.")
+  })
+}
+
+test "any one remark, at any turn of any dance, goes as the model says" with scenarios {
+  dance = each(Dance.all)
+  remark = each(Remark.all)
+  with_game(() => {
+    for silent_turns in 0..dance.meetings().size {
+      silence = List.filled(silent_turns, Action.wait(1))
+      expect_as_modelled(dance, silence + [Action.rehearse(remark), :say(remark)])
+    }
+  })
+}
+
+test "any evening goes as the model says" (dance: Dance, actions: List<Action>) with scenarios {
+  with_game(() => expect_as_modelled(dance, actions))
 }

@@ -15,13 +15,16 @@ pub fn reaction(ball: Ball, utterance: Utterance, guest: Guest) -> Reaction? {
   }
 
   snatch = try caught_by(guest, utterance.remark, utterance.meetings)
-  gesture = match ball.mind(guest).sense_of(snatch) {
-    some(notion) => gesture_at(guest, notion)
-    none if is_whole(snatch) => "affects not to have been listening"
-    none => gesture_at_scrap(guest)
-  }
+  Reaction { guest, snatch, gesture: gesture_on(ball.mind(guest), snatch) }
+}
 
-  Reaction { guest, snatch, gesture }
+// `mind` is as it was before the snatch.
+pub fn gesture_on(mind: Mind, snatch: Snatch) -> Str {
+  match mind.sense_of(snatch) {
+    some(notion) => gesture_at(mind.owner, notion)
+    none if is_whole(snatch) => "affects not to have been listening"
+    none => gesture_at_scrap(mind.owner)
+  }
 }
 
 table gesture_at_scrap(guest: Guest) -> Str {

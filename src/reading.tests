@@ -1,5 +1,18 @@
 // Reads the printed game as a player would, with no help from the code that printed it.
 import ./cast { Dancer, Guest }
+import ./dances { Dance }
+import ./session { Session }
+
+// Keeps silent through a dance, and returns what's printed as each turn begins.
+pub fn printed_turns(dance: Dance) -> List<List<Text>> {
+  var evening = Session.new(dance)
+  var turns: List<List<Text>> = [evening.begin().lines]
+  while evening.ball.upcoming.size > 1 { turns.push(evening.answer(:wait(1)).lines) }
+  turns
+}
+
+// Joins lines with single spaces, so that it doesn't matter where they were wrapped.
+pub fn unwrapped(lines: [Text]) -> Text { lines.join(" ").words().list().join(" ") }
 
 pub data CardRow { turn: Int, figure: Text, band: Text, partner: Guest, overhearers: List<Guest> }
 

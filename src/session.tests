@@ -1,6 +1,6 @@
 import ./figures { Step }
 import ./floor { Floor }
-import ./reading { floor_lines, read_card, read_floor }
+import ./reading { floor_lines, printed_turns, read_card, read_floor }
 
 fn reply(edit evening: Session, command: Command) -> Text {
   evening.answer(command).lines.join("\n")
@@ -61,14 +61,6 @@ test "the printed card names the partners who are then printed, turn by turn" (
 fn named_guest(line: Str) -> Guest {
   named = Guest.all.filter(guest => line.contains(guest.title))
   named.min_by(guest => line.find_bytes(guest.title) else 0) else panic("no guest is named")
-}
-
-// Keeps silent through a dance, and returns what's printed as each turn begins.
-fn printed_turns(dance: Dance) -> List<List<Text>> {
-  var evening = Session.new(dance)
-  var turns: List<List<Text>> = [evening.begin().lines]
-  while evening.ball.upcoming.size > 1 { turns.push(evening.answer(:wait(1)).lines) }
-  turns
 }
 
 test "each printed floor has all eight dancers, where the printed call sends them" {

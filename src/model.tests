@@ -1,0 +1,156 @@
+// A plain version of the evening, which says what each reply should be. It has no Ball: who hears
+// each turn is read from the card that the game prints when the player keeps silent. It borrows the
+// guests' lines and their way of thinking, which are tested in their own modules.
+import ./asides { aside }
+import ./cast { Guest }
+import ./dances { Dance }
+import ./letters { letter }
+import ./minds { Mind }
+import ./morning { epilogue }
+import ./outcome { Outcome, is_put_off, romance, suit }
+import ./reactions { gesture_on }
+import ./reading { CardRow, card_lines, floor_lines, printed_turns, read_card }
+import ./remarks { Remark, Snatch }
+
+pub type ShortWait = Int where 1 <= it <= 4
+
+pub type Action = say(Remark) | rehearse(Remark) | wait(ShortWait) | wait_to_end | look | mistype
+
+pub fn Action.typed(self) -> Text {
+  match self {
+    :say(remark) => remark.name
+    :rehearse(remark) => "try {remark.name}"
+    :wait(turns) => "wait {turns}"
+    :wait_to_end => "wait all"
+    :look => ""
+    :mistype => "wiat"
+  }
+}
+
+const silent_turns = Dance.all.map(dance => printed_turns(dance))
+
+pub type Model {
+  dance: Dance,
+  card: List<CardRow>,
+  turns_danced: Int = 0,
+  caught: List<(Guest, Snatch)> = [],
+  last_murmurs: Map<Guest, Text> = Map(),
+}
+
+pub fn Model.new(dance: Dance) -> Model {
+  var model = Model { dance, card: silent_turns[Int(dance)].map(lines => read_card(lines)[0]) }
+  _ = model.turn()
+  model
+}
+
+pub fn Model.is_over(self) -> Bool { @turns_danced == @card.size }
+
+pub fn Model.reply(edit self, action: Action) -> List<Text> {
+  left = @card.size - @turns_danced
+  match action {
+    :say(remark) => @say(remark)
+    :rehearse(remark) => @rehearse(remark)
+    :wait(turns) if turns <= left => @wait(turns)
+    :wait(_) => ["The dance has only {left} {if left == 1 { "turn" } else { "turns" }} left."]
+    :wait_to_end => @wait(left)
+    :look => @turn()
+    :mistype => ["That is not a step that you know. Type help for those that you do."]
+  }
+}
+
+pub fn Model.morning(self) -> List<Text> {
+  var lines = List<Text>()
+  for writer in Guest.all {
+    lines.push("The morning brings a letter from {writer.title}. Press Enter to open it.")
+    lines.push("From {writer.title}")
+    lines += letter(@mind(writer))
+  }
+
+  ending = Outcome {
+    suit: suit(@mind(:ashby)),
+    romance: romance(@mind(:crewe), @mind(:fitch)),
+    is_rid_of_curate: is_put_off(@mind(:eames)),
+  }
+
+  lines + epilogue(@dance, ending).lines
+}
+
+fn Model.mind(self, guest: Guest) -> Mind {
+  Mind.of(guest, @caught.filter(entry => entry.0 == guest).map(entry => entry.1))
+}
+
+fn Model.rows_for(self, remark: Remark) -> List<CardRow> {
+  copy @card[@turns_danced..].first_items(remark.pieces.size)
+}
+
+fn pieces(remark: Remark, rows: [CardRow]) -> List<Text> {
+  List.filled_by(remark.pieces.size, at => {
+    to = if at < rows.size { "to {rows[at].partner.title}" } else { "(the dance is over)" }
+    "{to} “{remark.pieces[at]}”"
+  })
+}
+
+fn quote(remark: Remark, rows: [CardRow], guest: Guest) -> Text {
+  var parts = List.filled_by(remark.pieces.size, at => {
+    if at < rows.size and rows[at].is_heard_by(guest) { remark.pieces[at] } else { "…" }
+  })
+
+  parts.dedup()
+  "“{parts.join(" ")}”"
+}
+
+fn hearers(rows: [CardRow]) -> List<Guest> {
+  Guest.all.filter(guest => rows.any(row => row.is_heard_by(guest)))
+}
+
+fn Model.rehearse(self, remark: Remark) -> List<Text> {
+  rows = @rows_for(remark)
+  var lines: List<Text> = ["If you began now:"]
+  lines += pieces(remark, rows)
+  lines + hearers(rows).map(guest => "{guest.title} would catch {quote(remark, rows, guest)}")
+}
+
+fn Model.say(edit self, remark: Remark) -> List<Text> {
+  rows = @rows_for(remark)
+  var lines = pieces(remark, rows)
+  for guest in hearers(rows) {
+    said_to = rows.map(row => if row.is_heard_by(guest) { some(row.partner) } else { none })
+    snatch = Snatch { remark, said_to }
+    quoted = quote(remark, rows, guest)
+    words = if quoted.contains("…") { quoted } else { "it all," }
+    lines.push("* {guest.title} catches {words} and {gesture_on(@mind(guest), snatch)}.")
+    @caught.push((guest, snatch))
+  }
+
+  @turns_danced += rows.size
+  lines + @turn()
+}
+
+fn Model.wait(edit self, turns: Int) -> List<Text> {
+  var lines = List<Text>()
+  for _ in 0..turns {
+    lines.push("You dance with {@card[@turns_danced].partner.title}, and say nothing.")
+    lines += @murmur()
+    @turns_danced += 1
+  }
+
+  lines + @turn()
+}
+
+// Whatever has been said, a turn has the floor and the card that it would have had in silence.
+fn Model.turn(edit self) -> List<Text> {
+  if @is_over() {
+    return ["The fiddles stop, the candles are put out, and the carriages are called."]
+  }
+
+  in_silence = silent_turns[Int(@dance)][@turns_danced]
+  floor_lines(in_silence) + @murmur() + card_lines(in_silence)
+}
+
+fn Model.murmur(edit self) -> List<Text> {
+  partner = @card[@turns_danced].partner
+  words: Text = aside(@mind(partner))
+  if @last_murmurs.get(partner) == words { return [] }
+  @last_murmurs[partner] = words
+  ["{partner.title} murmurs, “{words}”"]
+}
