@@ -1,0 +1,97 @@
+import ./helpers { mind }
+import ./outcome { is_put_off, romance, suit }
+import ./reading { unwrapped }
+import ./remarks { Remark }
+
+fn told(ending: Outcome, dance: Dance = :haste) -> Text { unwrapped(epilogue(dance, ending).lines) }
+
+fn any_ending() -> Outcome {
+  Outcome { suit: each(Suit.all), romance: each(Romance.all), is_rid_of_curate: each(true, false) }
+}
+
+test "the epilogue tells each of the three stories as it ended" {
+  ending = any_ending()
+  words = told(ending)
+  expect words.contains("are married in June") == (ending.suit == :proposes)
+  expect words.contains("The Captain stays a week") == (ending.suit == :stays)
+  expect words.contains("sails, thinking well of you") == (ending.suit == :parts_friends)
+  expect words.contains("sails, believing that you sent him") == (ending.suit == :rebuffed)
+  expect words.contains("sails, still believing") == (ending.suit == :misunderstands)
+  expect words.contains("Miss Bell marries") == (ending.romance == :blessed)
+  expect words.contains("Miss Bell's secret is safe") == (ending.romance == :still_secret)
+  expect words.contains("what her aunt heard you say") == (ending.romance == :forbidden)
+  expect words.contains("Mrs. Fitch tells Lady Crewe") == (ending.romance == :exposed)
+  expect words.contains("the fourth Miss Pratt") == ending.is_rid_of_curate
+  expect words.contains("Mr. Eames proposes") == not ending.is_rid_of_curate
+}
+
+test "each verdict is given for just the endings that it describes" {
+  ending = any_ending()
+  words = told(ending)
+  (is_wed, is_blessed) = (ending.suit == :proposes, ending.romance == :blessed)
+  is_sent_away = ending.romance is :forbidden | :exposed
+  is_rid = ending.is_rid_of_curate
+  is_lost = not is_wed and ending.suit != :stays
+  expect words.contains("A perfect figure.") == (is_wed and is_blessed and is_rid)
+  expect words.contains("A bolder woman") == (is_wed and ending.romance == :still_secret and is_rid)
+  expect words.contains("one long afternoon") == (is_wed and not is_sent_away and not is_rid)
+  expect words.contains("your friend has paid for it") == (is_wed and is_sent_away)
+  expect words.contains("though not your own") == (not is_wed and is_blessed)
+  expect words.contains("not quite over") == (ending.suit == :stays and not is_blessed)
+  expect words.contains("left unsaid") == (is_lost and ending.romance == :still_secret)
+  expect words.contains("sit this one out") == (is_lost and is_sent_away)
+}
+
+test "only one who wins the Captain is offered the next dance, if there is one" {
+  ending = any_ending()
+  is_wed = ending.suit == :proposes
+  expect told(ending, :haste).ends_with("ask for My Lady's Displeasure: --dance aunt") == is_wed
+  expect told(ending, :aunt).ends_with("ask for The Magpie: --dance magpie") == is_wed
+  expect not told(ending, :magpie).contains("--dance")
+}
+
+// Tries each way of hearing the remark, where "" is not hearing it at all.
+fn one_of(remark: Remark, hearings: [Str]) -> List<(Remark, Str)> {
+  hearing = each(hearings)
+  if hearing == "" { [] } else { [(remark, hearing)] }
+}
+
+const untouched = Outcome { suit: :misunderstands, romance: :still_secret, is_rid_of_curate: false }
+
+test "the epilogue bears out the letters of Lady Crewe and Mrs. Fitch" {
+  aunt = mind(
+    :crewe,
+    one_of(:explain, ["", "ooo"])
+      + one_of(:vouch, ["", "oo", "-o"])
+      + one_of(:praise, ["", "M-"])
+      + one_of(:secret, ["", "MMM", "M--"]),
+  )
+  gossip = mind(:fitch, one_of(:explain, ["", "ooo"]) + one_of(:secret, ["", "MMM"]))
+  (aunts, gossips) = (unwrapped(letter(aunt)), unwrapped(letter(gossip)))
+  words = told(Outcome { ..untouched, romance: romance(aunt, gossip) })
+  is_betrayed = aunts.contains("off her food") and gossips.contains("such a thing to tell her")
+  expect words.contains("Miss Bell marries") == aunts.contains("He may have my niece")
+  expect words.contains("Caithness") == (aunts.contains("Caithness") or is_betrayed)
+  expect words.contains("over the muffins") == is_betrayed
+}
+
+test "the epilogue bears out the Captain's letter" {
+  love = one_of(:love, ["", "MM", "-M"])
+  news = one_of(:deny, ["", "oo"]) + one_of(:explain, ["", "ooo"])
+  captain = mind(:ashby, each(love + news, news + love) + one_of(:beg, ["", "MM"]))
+  his = unwrapped(letter(captain))
+  words = told(Outcome { ..untouched, suit: suit(captain) })
+  expect words.contains("go down to the gate") == his.contains("I am the man at the gate")
+  expect words.contains("stays a week") == his.contains("put off my journey for a week")
+  expect words.contains("thinking well of you") == his.contains("remain your friend")
+  expect words.contains("that you sent him") == his.contains("the West Indies")
+  expect words.contains("still believing") == his.contains("I shall be on the coach")
+}
+
+test "the epilogue bears out the curate's letter" {
+  curate = mind(:eames, one_of(:deny, ["", "oo", "-o"]) + one_of(:praise, ["", "MM", "M-"]))
+  his = unwrapped(letter(curate))
+  words = told(Outcome { ..untouched, is_rid_of_curate: is_put_off(curate) })
+  expect words.contains("Miss Pratt") == his.contains("Misses Pratt")
+  expect words.contains("Mr. Eames proposes") == his.contains("I shall call at eleven")
+}
