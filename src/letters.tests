@@ -51,3 +51,41 @@ test "a letter is the same as if all that its writer couldn't hear had been left
 
   expect letter(ball.mind(writer)) == letter(quieter.mind(writer))
 }
+
+fn written(writer: Guest, caught: [(Remark, Str)]) -> Text {
+  letter(mind(writer, caught)).join(" ")
+}
+
+test "each writer comments in their own voice, and signs their own name" {
+  (writer, comment, name) = each(
+    (Guest.bell, "it did me good", "Lucy"),
+    (:dacre, "refuse me with more pleasure", "Edward Dacre"),
+    (:gore, "Not marrying the baker.", "Gore"),
+    (:eames, "for whose ear", "Eames, M.A."),
+    (:fitch, "How provoking!", "Maria Fitch"),
+    (:crewe, "I had not chosen the teapot.", "Augusta Crewe"),
+    (:ashby, "land cried", "John Ashby"),
+  )
+  expect written(writer, [(:deny, "MM")]).contains(comment)
+  expect written(writer, [(:deny, "MM")]).ends_with(name)
+}
+
+test "a Captain who isn't won says which half of the story he lacks" {
+  expect written(:ashby, []).contains("the most fortunate man alive")
+  expect written(:ashby, [(:deny, "oo")]).contains("nothing that I heard explains it")
+  expect written(:ashby, [(:explain, "ooo")]).contains("letter or no letter")
+  expect written(:ashby, [(:beg, "MM")]).contains("that I do not understand")
+  expect written(:ashby, [(:deny, "oo"), (:explain, "ooo"), (:beg, "MM")])
+    .contains("without a band")
+}
+
+test "the lovers take alarm only at what they caught" {
+  expect written(:bell, [(each(Remark.deny, :vouch), "-o")]).contains("not be at home to you")
+  expect written(:bell, [(each(Remark.deny, :vouch), "oo")]).contains("Come soon")
+  expect written(:dacre, [each((Remark.deny, "-o"), (:love, "MM"))]).contains("by the carrier")
+  expect written(:dacre, [(each(Remark.deny, :love), "oo")]).contains("eleven pages")
+}
+
+test "Mrs. Fitch has nothing to tell or to keep, unless she heard it" {
+  expect written(:fitch, [(:secret, each("MMM", "M--", "ooo"))]).contains("nothing at all to tell")
+}

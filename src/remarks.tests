@@ -23,3 +23,16 @@ test "a missed middle leaves a gap" {
 test "what the end of the dance cuts off is never heard" {
   expect words(:ashby, :love, 22) == "“I could never love …”"
 }
+
+test "a quotation has just the pieces that were caught" {
+  remark = each(Remark.all)
+  spoken = each(1..=remark.pieces.size)
+  var said_to = List<Guest?>()
+  for _ in 0..spoken { said_to.push(each(some(Guest.gore), none)) }
+  quoted = Snatch { remark, said_to }.quoted()
+  for at, piece in remark.pieces {
+    expect quoted.contains(piece) == (at < spoken and said_to[at] is not none)
+  }
+
+  expect quoted.contains("…") == (spoken < remark.pieces.size or said_to.has(none))
+}
