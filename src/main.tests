@@ -111,3 +111,20 @@ test "any one remark, at any turn of any dance, goes as the model says" with sce
 test "any evening goes as the model says" (dance: Dance, actions: List<Action>) with scenarios {
   with_game(() => expect_as_modelled(dance, actions))
 }
+
+test "quitting, or the end of the input, leaves the dance without the letters" with scenarios {
+  with_game(() => {
+    result = run_command("", input: each("wait 21\n", "wait 21\nquit\nwait\n"))
+    expect result.exit_code == 0
+    expect result.stdout.ends_with("You plead a headache, and send for your cloak.\n")
+  })
+}
+
+test "once the input has ended, the letters come without a pause" with scenarios {
+  with_game(() => {
+    result = run_command("", input: "wait all\n\n")
+    expect result.stdout.count("Press Enter") == 2
+    expect result.stdout.count("── From ") == 7
+    expect result.stdout.ends_with("So much was left unsaid.\n")
+  })
+}

@@ -1,6 +1,8 @@
+import ./commands
 import ./figures { Step }
 import ./floor { Floor }
 import ./reading { floor_lines, printed_turns, read_card, read_floor }
+import ./remarks { Remark }
 
 fn reply(edit evening: Session, command: Command) -> Text {
   evening.answer(command).lines.join("\n")
@@ -116,4 +118,30 @@ test "the card lists just those whom the help page says can overhear, from where
       expect row.overhearers.has(guest) == (is_in_reach and guest != :gore and guest != row.partner)
     }
   }
+}
+
+test "the card, asked for at any turn, is the rest of the opening card" {
+  var evening = Session.new(each(Dance.all))
+  promised = read_card(evening.answer(:card).lines)
+  for at in 0..promised.size {
+    expect read_card(evening.answer(:card).lines) == promised[at..]
+    _ = evening.answer(:wait(1))
+  }
+}
+
+test "each remark is listed and offered by the number that says it" {
+  remark = each(Remark.all)
+  var evening = Session.new(:haste)
+  listed = evening.answer(:remarks).lines
+  line =
+    listed.first_where(line => line.ends_with(remark.pieces.join(" / "))) else panic("unlisted")
+  [number, name, ..] = line.words().list() else panic("no number and name")
+  expect commands.parse(each(number, name)) == :say(remark)
+  expect prompt().lines[1].contains("{number} {name}")
+}
+
+test "help and people show their own pages" {
+  var evening = Session.new(:haste)
+  expect reply(edit evening, :help).contains("Your [partner] always hears you.")
+  expect reply(edit evening, :people).contains("General Gore   Deaf since the artillery.")
 }

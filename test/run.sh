@@ -25,3 +25,14 @@ expect_text 'So much was left unsaid.'
 # With no input at all, it says good night.
 "$PROGRAM" < /dev/null > out
 expect_text 'You plead a headache'
+
+# Silence wins no dance.
+for dance in haste aunt magpie; do
+  echo 'wait all' | "$PROGRAM" --dance "$dance" > out
+  expect_text 'So much was left unsaid.'
+done
+
+# Input that can't be read, such as a folder, is an error and not an ending.
+status=0
+"$PROGRAM" < . > out 2> err || status=$?
+[ "$status" -eq 2 ] && [ -s err ] || { echo "unreadable input ended with $status"; exit 1; }
