@@ -53,14 +53,48 @@ pub type Mind {
   pub readonly last_scrap: Snatch? = none,  // The latest words that still make no sense.
 }
 
+// These are the words that the ending turns on.
+pub spec fn is_whole_denial(snatch: Snatch) -> Bool {
+  snatch.remark == :deny and snatch.has(0) and snatch.has(1)
+}
+
+pub spec fn gives_bell_away(snatch: Snatch) -> Bool {
+  snatch.remark == :explain and snatch.has(2) and (snatch.has(0) or snatch.has(1))
+}
+
+pub spec fn is_declaration_to(guest: Guest, snatch: Snatch) -> Bool {
+  snatch.remark == :love and snatch.has(0) and snatch.addressee(1) == guest
+}
+
 pub fn Mind.of(owner: Guest, snatches: [Snatch]) -> Mind {
   // Every belief rests on words that this guest caught.
   claim result.owner == owner
   claim every belief in result.beliefs { snatches.has(belief.snatch) }
   claim if result.last_scrap is some(scrap) { snatches.has(scrap) }
 
+  // Nobody knows Miss Bell's secret without having caught it, or forgets it afterward.
+  claim result.believes(:bells_letter) == any snatch in snatches { gives_bell_away(snatch) }
+  claim if result.believes(:free) {
+    any snatch in snatches { is_whole_denial(snatch) }
+  }
+
+  claim if result.believes(:loved) {
+    any snatch in snatches { is_declaration_to(owner, snatch) }
+  }
+
   var mind = Mind { owner }
-  for snatch in snatches {
+  for at, snatch in snatches {
+    invariant mind.owner == owner
+    invariant every belief in mind.beliefs { snatches.has(belief.snatch) }
+    invariant every belief in mind.beliefs {
+      (belief.notion != :free or is_whole_denial(belief.snatch))
+        and (belief.notion != :loved or is_declaration_to(owner, belief.snatch))
+        and (belief.notion != :bells_letter or belief.snatch.remark == :explain)
+    }
+
+    invariant mind.believes(:bells_letter)
+      == any earlier in snatches[..at] { gives_bell_away(earlier) }
+
     if mind.sense_of(snatch) is some(notion) {
       mind.beliefs.retain(belief => belief.snatch.remark != snatch.remark)
       mind.beliefs.push(Belief { notion, snatch })

@@ -1,6 +1,7 @@
 // What each guest resolves to do, and what comes of it.
 import ./ball { Ball }
-import ./minds { Mind }
+import ./cast { Guest }
+import ./minds { Mind, gives_bell_away, is_declaration_to, is_whole_denial }
 
 // What the Captain does in the morning.
 pub type Suit = proposes | stays | parts_friends | rebuffed | misunderstands
@@ -16,6 +17,13 @@ pub fn suit(captain: Mind) -> Suit {
   // He never proposes while he's mistaken, or unless he has been told that he's loved.
   claim if result == :proposes {
     captain.believes(:free) and captain.believes(:bells_letter) and captain.believes(:loved)
+  }
+
+  // And then he does, unless he has been rebuffed since.
+  claim if captain.believes(:free)
+      and captain.believes(:bells_letter)
+      and captain.believes(:loved) {
+    result == if feels_rebuffed(captain) { :rebuffed } else { :proposes }
   }
 
   if feels_rebuffed(captain) { return :rebuffed }
@@ -49,6 +57,12 @@ pub fn romance(aunt: Mind, gossip: Mind) -> Romance {
     aunt.believes(:bells_letter) or gossip.believes(:bells_letter)
   }
 
+  // She marries just when her aunt knows, and is frightened, or persuaded and not slighted.
+  claim (result == :blessed)
+    == (aunt.believes(:bells_letter)
+      and (aunt.believes(:threatened)
+        or (aunt.believes(:dacre_worthy) and not aunt.believes(:insulted))))
+
   if aunt.believes(:bells_letter) {
     return if would_consent(aunt) { :blessed } else { :forbidden }
   }
@@ -58,7 +72,27 @@ pub fn romance(aunt: Mind, gossip: Mind) -> Romance {
 
 pub data Outcome { suit: Suit, romance: Romance, is_rid_of_curate: Bool }
 
+spec fn has_caught_the_secret(ball: Ball, guest: Guest) -> Bool {
+  any snatch in ball.snatches(guest) { gives_bell_away(snatch) }
+}
+
 pub fn Outcome.of(ball: Ball) -> Outcome {
+  // Each part of the ending is decided by those whom it concerns.
+  claim result.suit == suit(ball.mind(:ashby))
+  claim result.romance == romance(ball.mind(:crewe), ball.mind(:fitch))
+  claim result.is_rid_of_curate == is_put_off(ball.mind(:eames))
+
+  // The Captain proposes only on the evidence of his own ears.
+  claim if result.suit == :proposes {
+    (any snatch in ball.snatches(:ashby) { is_whole_denial(snatch) })
+      and has_caught_the_secret(ball, :ashby)
+      and any snatch in ball.snatches(:ashby) { is_declaration_to(:ashby, snatch) }
+  }
+
+  // Miss Bell's fate is changed only by someone who caught her name.
+  claim (result.romance is :blessed | :forbidden) == has_caught_the_secret(ball, :crewe)
+  claim if result.romance == :exposed { has_caught_the_secret(ball, :fitch) }
+
   Outcome {
     suit: suit(ball.mind(:ashby)),
     romance: romance(ball.mind(:crewe), ball.mind(:fitch)),
