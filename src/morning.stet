@@ -3,14 +3,25 @@ import ./ball { Ball }
 import ./cast { Guest }
 import ./dances { Dance }
 import ./letters { letter }
+import ./minds { Mind }
 import ./outcome { Outcome, Romance, Suit }
 import ./page { Page }
 
 pub fn open_letter(ball: Ball, writer: Guest) -> Page {
+  claim before letter(mind) { mind == Mind.of(writer, ball.snatches(writer)) }
+  claim letter called
+
   var page = Page.new()
   page.heading("From {writer.title}")
   for paragraph in letter(ball.mind(writer)) { page.paragraph(paragraph, "  ") }
   page
+}
+
+// The page that the player reads depends on what its writer caught, and on nothing else that was
+// said or danced.
+pub proof fn letters_rest_on_own_ears(one: Ball, other: Ball, writer: Guest) {
+  require one.snatches(writer) == other.snatches(writer)
+  claim open_letter(one, writer) == open_letter(other, writer)
 }
 
 table suit_ending(suit: Suit) -> Str {

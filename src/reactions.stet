@@ -18,6 +18,17 @@ pub fn reaction(ball: Ball, utterance: Utterance, guest: Guest) -> Reaction? {
   Reaction { guest, snatch, gesture: gesture_on(ball.mind(guest), snatch) }
 }
 
+// A response depends on what that guest has caught, and on nothing else that was said or danced.
+pub proof fn responses_rest_on_own_ears(
+  one: Ball,
+  other: Ball,
+  utterance: Utterance,
+  guest: Guest,
+) {
+  require one.snatches(guest) == other.snatches(guest)
+  claim reaction(one, utterance, guest) == reaction(other, utterance, guest)
+}
+
 // `mind` is as it was before the snatch.
 pub fn gesture_on(mind: Mind, snatch: Snatch) -> Str {
   match mind.sense_of(snatch) {

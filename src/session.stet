@@ -4,9 +4,9 @@ import ./ball { Ball }
 import ./cast { Guest }
 import ./commands { Command, Turns }
 import ./dances { Dance }
-import ./minds { is_whole }
+import ./minds { Mind, is_whole }
 import ./page { Page }
-import ./reactions { reaction }
+import ./reactions { Reaction, reaction }
 import ./remarks { Remark }
 import ./screen
 import ./story
@@ -68,16 +68,37 @@ pub fn prompt() -> Page {
 }
 
 fn Session.say(edit self, edit page: Page, remark: Remark) {
+  // Each line with a star is the response of a guest who heard some of this remark.
+  claim before Page.prose(_, text, lead) {
+    if lead == "  * " {
+      any guest: Guest {
+        reaction(old @ball, (old @ball).rehearse(remark), guest) is some(seen)
+          and text == response(seen)
+      }
+    }
+  }
+
   before = copy @ball
   utterance = @ball.say(remark)
   screen.draw_pieces(edit page, utterance)
   page.gap()
   for seen in Guest.all.filter_map(guest => reaction(before, utterance, guest)) {
-    words = if is_whole(seen.snatch) { "it all," } else { seen.snatch.quoted() }
-    page.prose("{seen.guest.title} catches {words} and {seen.gesture}.", "  * ")
+    page.prose(response(seen), "  * ")
   }
 
   @show_turn(edit page)
+}
+
+fn response(seen: Reaction) -> Text {
+  proved require seen.snatch.said_to.size <= seen.snatch.remark.pieces.size
+  claim if every piece in 0..seen.snatch.remark.pieces.size { seen.snatch.has(piece) } {
+    result == "{seen.guest.title} catches it all, and {seen.gesture}."
+  } else {
+    result == "{seen.guest.title} catches {seen.snatch.quoted()} and {seen.gesture}."
+  }
+
+  words = if is_whole(seen.snatch) { "it all," } else { seen.snatch.quoted() }
+  "{seen.guest.title} catches {words} and {seen.gesture}."
 }
 
 fn Session.wait(edit self, edit page: Page, turns: Turns) {
@@ -113,9 +134,31 @@ fn Session.show_turn(edit self, edit page: Page) {
 }
 
 fn Session.let_speak(edit self, edit page: Page, partner: Guest) {
+  claim before Page.prose(_, text, _) {
+    text == "{partner.title} murmurs, “{aside(Mind.of(partner, (old @ball).snatches(partner)))}”"
+  }
+
   mind = @ball.mind(partner)
   words = aside(mind)
   if @last_asides.get(partner) == words { return }
   @last_asides[partner] = words
   page.prose("{partner.title} murmurs, “{words}”", "  ")
+}
+
+// Nothing calls this. It states that a murmur, and whether it's made at all, depends on what that
+// guest has caught and last murmured, and on nothing else that was said or danced.
+pub fn murmurs_rest_on_own_ears(
+  take one: Session,
+  take other: Session,
+  page: Page,
+  guest: Guest,
+) -> Bool {
+  require one.ball.snatches(guest) == other.ball.snatches(guest)
+  require one.last_asides.get(guest) == other.last_asides.get(guest)
+  claim result
+
+  var ones = copy page, others = copy page
+  one.let_speak(edit ones, guest)
+  other.let_speak(edit others, guest)
+  ones == others
 }
