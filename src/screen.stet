@@ -7,6 +7,12 @@ import ./page { Page }
 import ./remarks { Remark, caught_by }
 
 fn label(meeting: Meeting, dancer: Dancer) -> Text {
+  // Everyone who can hear is marked, and nobody else is.
+  claim if dancer is :guest(guest) {
+    result.starts_with("[") == (guest == meeting.partner())
+      and result.starts_with(" ") == not hears(meeting, guest)
+  }
+
   :guest(guest) = dancer else return " YOU"
   if guest == meeting.partner() { return "[{guest.title}]" }
   if hears(meeting, guest) { "({guest.title})" } else { " {guest.title}" }
@@ -19,7 +25,22 @@ pub fn draw_floor(edit page: Page, meeting: Meeting) {
   }
 }
 
+spec fn overhears(meeting: Meeting, guest: Guest) -> Bool {
+  hears(meeting, guest) and guest != meeting.partner()
+}
+
 fn audience(meeting: Meeting) -> Text {
+  // The card promises privacy just when nobody overhears.
+  claim (result == "-") == every guest: Guest { not overhears(meeting, guest) }
+
+  // Otherwise it says exactly who does.
+  claim match result[..] {
+    "-" => true
+    "everyone" => every guest: Guest { hears(meeting, guest) }
+    "all but the General" => every guest: Guest { hears(meeting, guest) == (guest != :gore) }
+    else => result == overhearers(meeting).map(guest => guest.surname).join(", ")
+  }
+
   others = overhearers(meeting)
   if others.is_empty() { return "-" }
   if others.size == Guest.all.size - 1 { return "everyone" }
@@ -36,20 +57,34 @@ fn card_row(turn: Str, figure: Str, music: Str, partner: Str, others: Str) -> Te
 
 // Previews at most `count` turns, beginning with this one.
 pub fn draw_card(edit page: Page, ball: Ball, count: Size) {
+  spec shown = ball.upcoming.first_items(count)
+
+  // The page ends with a row for each of those turns, in order.
+  claim page.lines.size > shown.size and every ahead, meeting in shown {
+    page.lines[page.lines.size - shown.size + ahead]
+      == preview_row(ball.turn(), ahead, meeting).trim_end()
+  }
+
   page.gap()
   page.line(card_row("Turn", "Figure", "Band", "Your partner", "Overhearing"))
   for ahead, meeting in ball.upcoming.first_items(count) {
-    turn = "{if ahead == 0 { "> " } else { "" }}{ball.turn() + ahead}"
-    page.line(
-      card_row(
-        turn,
-        meeting.figure.title,
-        meeting.music.name,
-        meeting.partner().title,
-        audience(meeting),
-      )
-    )
+    page.line(preview_row(ball.turn(), ahead, meeting))
   }
+}
+
+fn preview_row(this_turn: Int, ahead: Size, meeting: Meeting) -> Text {
+  claim before card_row(_, _, _, partner, others) {
+    partner == meeting.partner().title and others == audience(meeting)
+  }
+
+  turn = "{if ahead == 0 { "> " } else { "" }}{this_turn + ahead}"
+  card_row(
+    turn,
+    meeting.figure.title,
+    meeting.music.name,
+    meeting.partner().title,
+    audience(meeting),
+  )
 }
 
 pub fn list_remarks(edit page: Page) {

@@ -119,6 +119,13 @@ fn Session.wait(edit self, edit page: Page, turns: Turns) {
 }
 
 fn Session.show_turn(edit self, edit page: Page) {
+  // The floor, the murmur and the top of the card are all of the turn that's danced next.
+  claim before screen.draw_floor(_, shown) { (old @ball).upcoming.first() == shown }
+  claim before Session.let_speak(_, _, guest) { (old @ball).upcoming.first()?.partner() == guest }
+  claim before screen.draw_card(_, shown, _) { shown == old @ball }
+  claim (old @ball).is_over() or (screen.draw_floor called and screen.draw_card called)
+  claim @ball == old @ball
+
   meeting = @ball.upcoming.first() else {
     page.paragraph("The fiddles stop, the candles are put out, and the carriages are called.")
     return
