@@ -28,6 +28,9 @@ fn read_command(edit input: io.Reader) -> Command? {
 }
 
 fn play(dance: Dance) {
+  // The letters come only after the whole of the chosen dance.
+  claim before read_post(_, ball, _) { ball.danced == dance.meetings() }
+
   var input = io.stdin(), evening = Session.new(dance)
   print(evening.begin())
   while not evening.ball.is_over() {
@@ -42,6 +45,10 @@ fn play(dance: Dance) {
 
 // Pauses before each letter. Once the input has ended, the rest follow without waiting.
 fn read_post(edit input: io.Reader, ball: Ball, dance: Dance) {
+  // The letters and the epilogue are all about the same evening.
+  claim before morning.open_letter(evening, _) { evening == ball }
+  claim before morning.epilogue(_, ending) { ending == Outcome.of(ball) }
+
   var has_input = true
   for writer in Guest.all {
     if has_input {

@@ -7,7 +7,7 @@ import ./dances { Dance }
 import ./minds { Mind, is_whole }
 import ./page { Page }
 import ./reactions { Reaction, reaction }
-import ./remarks { Remark }
+import ./remarks { Remark, caught_by }
 import ./screen
 import ./story
 
@@ -18,6 +18,8 @@ pub type Session {
   dance: Dance,
   last_asides: Map<Guest, Text> = Map(),  // Kept so that guests don't repeat themselves.
 }
+  // What has been danced and what's still previewed always make up the dance that was chosen.
+  claim @ball.danced + @ball.upcoming == @dance.meetings()
 
 pub fn Session.new(dance: Dance) -> Session { Session { ball: Ball.new(dance), dance } }
 
@@ -36,6 +38,26 @@ pub fn Session.answer(edit self, command: Command?) -> Page {
 
   // Only speaking and waiting move the dance on.
   claim command is some(:say(_) | :wait(_) | :wait_to_end) or @ball == old @ball
+
+  // They take just their own turns, and a wait that's refused takes none.
+  spec left = (old @ball).upcoming.size
+  claim @ball.upcoming.size == match command {
+    some(:say(remark)) => max(left - remark.pieces.size, 0)
+    some(:wait(turns)) if turns <= left => left - turns
+    some(:wait_to_end) => 0
+    else => left
+  }
+
+  // A guest gains just what they catch of a remark, and nothing from any other command.
+  claim every guest: Guest {
+    if command is some(:say(remark))
+        and caught_by(guest, remark, (old @ball).upcoming.first_items(remark.pieces.size))
+          is some(snatch) {
+      @ball.snatches(guest) == (old @ball).snatches(guest) + [snatch]
+    } else {
+      @ball.snatches(guest) == (old @ball).snatches(guest)
+    }
+  }
 
   var page = Page.new()
   match command {
@@ -109,7 +131,10 @@ fn Session.wait(edit self, edit page: Page, turns: Turns) {
   }
 
   page.gap()
-  for _ in 0..turns {
+  for done in 0..turns {
+    invariant @ball.upcoming.size == left - done
+    invariant every guest: Guest { @ball.snatches(guest) == (old @ball).snatches(guest) }
+
     partner = @ball.wait().partner()
     page.line("You dance with {partner.title}, and say nothing.")
     @let_speak(edit page, partner)
