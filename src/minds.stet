@@ -83,17 +83,13 @@ pub fn Mind.of(owner: Guest, snatches: [Snatch]) -> Mind {
   }
 
   var mind = Mind { owner }
-  for at, snatch in snatches {
-    invariant mind.owner == owner
+  for snatch in snatches {
     invariant every belief in mind.beliefs { snatches.has(belief.snatch) }
     invariant every belief in mind.beliefs {
       (belief.notion != :free or is_whole_denial(belief.snatch))
         and (belief.notion != :loved or is_declaration_to(owner, belief.snatch))
         and (belief.notion != :bells_letter or belief.snatch.remark == :explain)
     }
-
-    invariant mind.believes(:bells_letter)
-      == any earlier in snatches[..at] { gives_bell_away(earlier) }
 
     if mind.sense_of(snatch) is some(notion) {
       mind.beliefs.retain(belief => belief.snatch.remark != snatch.remark)

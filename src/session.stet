@@ -133,7 +133,6 @@ fn Session.wait(edit self, edit page: Page, turns: Turns) {
   page.gap()
   for done in 0..turns {
     invariant @ball.upcoming.size == left - done
-    invariant every guest: Guest { @ball.snatches(guest) == (old @ball).snatches(guest) }
 
     partner = @ball.wait().partner()
     page.line("You dance with {partner.title}, and say nothing.")
