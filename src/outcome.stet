@@ -8,6 +8,12 @@ pub type Suit = proposes | stays | parts_friends | rebuffed | misunderstands
 
 // Of all that he takes to heart, he goes by the last.
 fn feels_rebuffed(captain: Mind) -> Bool {
+  claim result == any at, belief in captain.beliefs {
+    belief.snatch.remark is :love | :beg
+      and belief.notion is :loves_another | :loves_nobody | :spurned | :dismissed
+      and every later in captain.beliefs[at + 1..] { later.snatch.remark is not :love | :beg }
+  }
+
   last =
     captain.beliefs.last_where(belief => belief.snatch.remark is :love | :beg) else return false
   last.notion is :loves_another | :loves_nobody | :spurned | :dismissed
@@ -19,11 +25,18 @@ pub fn suit(captain: Mind) -> Suit {
     captain.believes(:free) and captain.believes(:bells_letter) and captain.believes(:loved)
   }
 
-  // And then he does, unless he has been rebuffed since.
-  claim if captain.believes(:free)
-      and captain.believes(:bells_letter)
-      and captain.believes(:loved) {
-    result == if feels_rebuffed(captain) { :rebuffed } else { :proposes }
+  // He leaves on a rebuff. Otherwise it depends on what he knows, and on what he has been asked.
+  spec knows_the_truth = captain.believes(:free) and captain.believes(:bells_letter)
+  spec is_won = knows_the_truth and captain.believes(:loved)
+  spec has_cause_to_stay =
+    captain.believes(:asked_to_stay) or (knows_the_truth and captain.believes(:trifled_with))
+  claim (result == :rebuffed) == feels_rebuffed(captain)
+  claim match result {
+    :rebuffed => true
+    :proposes => is_won
+    :stays => has_cause_to_stay and not is_won
+    :parts_friends => knows_the_truth and not is_won and not has_cause_to_stay
+    :misunderstands => not knows_the_truth and not has_cause_to_stay
   }
 
   if feels_rebuffed(captain) { return :rebuffed }
@@ -42,6 +55,11 @@ pub fn means_to_tell(gossip: Mind) -> Bool {
 }
 
 pub fn is_put_off(curate: Mind) -> Bool {
+  spec has_rival = curate.believes(:engaged) or curate.believes(:loves_another)
+  spec is_refused = curate.believes(:spurned) or curate.believes(:dismissed)
+  spec is_offended = curate.believes(:insulted) or curate.believes(:threatened)
+  claim result == (has_rival or is_refused or is_offended)
+
   curate.beliefs.any(
     belief => belief.notion is :engaged | :loves_another | :spurned | :dismissed | :insulted
       | :threatened
@@ -62,6 +80,12 @@ pub fn romance(aunt: Mind, gossip: Mind) -> Romance {
     == (aunt.believes(:bells_letter)
       and (aunt.believes(:threatened)
         or (aunt.believes(:dacre_worthy) and not aunt.believes(:insulted))))
+
+  // Mrs. Fitch tells unless she has had a promise, and it only matters if the aunt doesn't know.
+  claim (result == :exposed)
+    == (gossip.believes(:bells_letter)
+      and not gossip.believes(:secret_kept)
+      and not aunt.believes(:bells_letter))
 
   if aunt.believes(:bells_letter) {
     return if would_consent(aunt) { :blessed } else { :forbidden }

@@ -74,3 +74,9 @@ test "the curate can be put off, and encouraged again" {
   expect not is_put_off(mind(:eames, [(:deny, "-o"), (:deny, "oo")]))
   expect not is_put_off(mind(:eames, [(:love, "M-")]))
 }
+
+test "any of the four rebuffs sends away a Captain who was won" {
+  won: List<(Remark, Str)> = [(:deny, "oo"), (:explain, "ooo"), (:love, "MM")]
+  rebuff = each((Remark.love, "Mo"), (:love, "M-"), (:love, "-M"), (:beg, "-M"))
+  expect suit(mind(:ashby, won + [rebuff])) == :rebuffed
+}
