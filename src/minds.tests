@@ -94,3 +94,43 @@ test "a mind keeps the latest sense on each subject, and the latest scrap on any
   expect concluded.last_scrap
     == scraps.first_where(scrap => quoted.all(understood => understood.remark != scrap.remark))
 }
+
+// In a pattern, `h` is a piece that was heard in either way, and `?` is any piece.
+const meanings: List<(Remark, Str, Notion)> = [
+  (:deny, "hh", :free),
+  (:deny, "-h", :engaged),
+  (:explain, "h?h", :bells_letter),
+  (:explain, "-hh", :bells_letter),
+  (:explain, "hh-", :her_letter),
+  (:love, "hM", :loved),
+  (:love, "ho", :loves_another),
+  (:love, "h-", :loves_nobody),
+  (:love, "-M", :spurned),
+  (:beg, "hM", :asked_to_stay),
+  (:beg, "-M", :dismissed),
+  (:vouch, "hh", :dacre_worthy),
+  (:vouch, "-h", :dacre_mercenary),
+  (:praise, "Mh", :praised),
+  (:praise, "M-", :insulted),
+  (:secret, "M?h", :secret_kept),
+  (:secret, "M?-", :threatened),
+]
+
+fn fits(pieces: Str, pattern: Str) -> Bool {
+  for at, mark in pattern.bytes {
+    if not (mark == '?' or mark == pieces[at] or (mark == 'h' and pieces[at] != '-')) {
+      return false
+    }
+  }
+
+  true
+}
+
+test "every way of catching every remark has its meaning, or none, to every guest" {
+  (guest, remark) = (each(Guest.all), each(Remark.all))
+  var pieces = ""
+  for _ in remark.pieces { pieces.add(each("M", "o", "-")) }
+  meant = meanings.filter(row => row.0 == remark and fits(pieces, row.1)).map(row => row.2)
+  is_too_soon = guest == :ashby and meant == [:loved]
+  expect notions(guest, [(remark, pieces)]) == if is_too_soon { [:trifled_with] } else { meant }
+}
