@@ -34,21 +34,48 @@ line, on a terminal that shows UTF-8 and is at least 80 columns wide:
 To see the accident above, type `wait` and then `deny`. Not every broken sentence is an accident.
 
 ## What's proved
-- Every step of every figure leaves exactly one dancer in each place, and nobody moves except as
-  the step says.
-- Who hears you follows the rules of hearing in `help`. A guest responds to a remark just when they
-  heard some of it, and catches just the pieces that they heard. Each of their beliefs rests on
-  words that they caught, and a remark that's out of their hearing never changes their letter.
-- The meetings that are danced are the ones in the preview, in order, whatever you say. A sentence
-  takes one for each piece, until it or the dance ends.
-- No command but a remark or `wait` moves the dance on, and nor does a line that isn't understood.
-- The Captain never decides to propose unless he believes your denial, your explanation and your
-  declaration. Miss Bell comes to no harm unless her aunt or Mrs. Fitch has learned her secret.
+- **The floor.** Every step of every figure leaves exactly one dancer in each place, and nobody
+  moves except as the step says. The floor that's drawn is that of the turn to be danced next, and
+  its marks show just your partner and those who overhear. Laying the names out is only tested.
+- **The preview.** The meetings that are danced are the ones in the preview, in order, whatever you
+  say, and the letters come only after all of them. The card has a row for each turn that it shows,
+  made from that turn's partner and from exactly those who will overhear. It has a dash just when
+  nobody will. Putting those into columns is only tested.
+- **Hearing.** Who hears you follows the rules of hearing in `help`. A guest catches just the pieces
+  that they heard, and each of their beliefs rests on words that they caught.
+- **Reactions.** A guest's gesture, their murmur and the page with their letter don't depend on any
+  words but those that they caught. Nobody responds to a remark without hearing some of it, or
+  "catches it all" without every piece. That every hearer's response is printed, that a quotation
+  has the right pieces, and that it's your partner who murmurs as you wait, are only tested.
+- **Time.** A sentence takes a turn for each piece, until it or the dance ends, and `wait` takes
+  just the turns asked for. No other command takes any, and nor does a refused `wait` or a line that
+  isn't understood. Working out which command a line means is only tested.
+- **The endings.** They follow from what the guests believe, by the rules in NOTES.md. The Captain
+  never proposes unless he himself caught your whole denial, Miss Bell's name in your explanation,
+  and a declaration that ended while he had your hand. Miss Bell comes to no harm unless her aunt or
+  Mrs. Fitch caught her name, and nobody who has learned her secret forgets it. What the other
+  fragments are taken to mean, and the words that tell each ending, are only tested.
+
+The proofs about what's shown stop at the text that's put on a page. Wrapping it and printing it are
+only tested.
 
 ## What's only tested
-- Reading commands, and printing the floor, the preview, the responses and the letters.
-- What each broken sentence is taken to mean, and the other rules for the endings.
+These are tried in every case:
+- The printed floor and card at each turn of each dance, read back and compared with the call, with
+  each other and with the rules of hearing.
+- What each way of catching each remark means to each guest, and how it's quoted.
+- The epilogue's words for each ending.
 - Each dance can reach the happiest ending, and silence doesn't. The solutions are in
   src/outcome.tests and test/run.sh, so don't look there before you play.
 
-Indexes and sums that aren't proved safe are checked as the game runs.
+These are tried on examples or on generated games:
+- All that's printed after the opening page agrees with a plain model, src/model.tests, that learns
+  who hears from the printed card. It plays each remark at each turn of each dance, and longer
+  games.
+- A guest goes by the latest words on each subject, and wonders at the latest scrap.
+- The murmurs and the letters say what their speakers concluded, and the epilogue bears the letters
+  out.
+- Reading commands, and the exit codes.
+
+Only a few of the gestures, and of the letters' comments on a quotation, are checked for their
+wording. Indexes and sums that aren't proved safe are checked as the game runs.
