@@ -21,12 +21,15 @@ pub fn reaction(ball: Ball, utterance: Utterance, guest: Guest) -> Reaction? {
 // A response depends on what that guest has caught, and on nothing else that was said or danced.
 pub proof fn responses_rest_on_own_ears(
   one: Ball,
+  said: Utterance,
   other: Ball,
-  utterance: Utterance,
+  other_said: Utterance,
   guest: Guest,
 ) {
   require one.snatches(guest) == other.snatches(guest)
-  claim reaction(one, utterance, guest) == reaction(other, utterance, guest)
+  require caught_by(guest, said.remark, said.meetings)
+    == caught_by(guest, other_said.remark, other_said.meetings)
+  claim reaction(one, said, guest) == reaction(other, other_said, guest)
 }
 
 // `mind` is as it was before the snatch.
