@@ -64,6 +64,14 @@ test "Mr. Eames still wonders at a scrap, though a later one was cleared up" wit
   })
 }
 
+test "Lady Crewe quotes the words that gave her niece away, and not a later echo" with scenarios {
+  with_game(() => {
+    printed = run_command("--dance magpie", input: "explain\nwait 5\nexplain\nwait all\n").stdout
+    expect printed.contains("Lady Crewe catches “The love letter that I gave Mr. Dacre …”")
+    expect unwrapped([printed]).contains("was from Miss Bell.” I had wondered what became of my")
+  })
+}
+
 // Types the actions and dances to the end. All that's printed after the opening has to be what the
 // model expects.
 fn expect_as_modelled(dance: Dance, actions: [Action]) {
