@@ -66,10 +66,17 @@ pub spec fn is_declaration_to(guest: Guest, snatch: Snatch) -> Bool {
   snatch.remark == :love and snatch.has(0) and snatch.addressee(1) == guest
 }
 
+// The words say so by themselves. A declaration that's doubted is still a declaration.
+spec fn is_borne_out(owner: Guest, belief: Belief) -> Bool {
+  meant: Notion = if belief.notion == :trifled_with { :loved } else { belief.notion }
+  plain_sense(owner, belief.snatch) == meant
+}
+
 pub fn Mind.of(owner: Guest, snatches: [Snatch]) -> Mind {
-  // Every belief rests on words that this guest caught.
+  // Every belief rests on words that this guest caught, and that bear it out.
   claim result.owner == owner
   claim every belief in result.beliefs { snatches.has(belief.snatch) }
+  claim every belief in result.beliefs { is_borne_out(owner, belief) }
   claim if result.last_scrap is some(scrap) { snatches.has(scrap) }
 
   // Nobody knows Miss Bell's secret without having caught it, or forgets it afterward.
@@ -85,6 +92,7 @@ pub fn Mind.of(owner: Guest, snatches: [Snatch]) -> Mind {
   var mind = Mind { owner }
   for snatch in snatches {
     invariant every belief in mind.beliefs { snatches.has(belief.snatch) }
+    invariant every belief in mind.beliefs { is_borne_out(owner, belief) }
     invariant every belief in mind.beliefs {
       (belief.notion != :free or is_whole_denial(belief.snatch))
         and (belief.notion != :loved or is_declaration_to(owner, belief.snatch))
