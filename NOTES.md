@@ -23,8 +23,8 @@ SPEC.md is a short brief, so these were decided here. The owner may want them ot
 - A personal remark belongs to whoever has the player's hand at the words that matter: the last
   piece of `love` and `beg`, and the first of `praise` and `secret`.
 - On each subject, a guest believes the latest words that made sense, but Miss Bell's secret can't
-  be unheard. A letter quotes those words, even a repeat of the explanation that lacked her name,
-  and the latest scrap that still makes no sense.
+  be unheard, so an explanation without her name never replaces one that had it. A letter quotes
+  those words, and the latest scrap that still makes no sense.
 - The Captain believes a declaration only if he already has the denial and the explanation. If the
   last thing that he took to heart was a rebuff, he leaves. Otherwise he stays a week if he was
   begged to, or if he was told too early that he's loved and has since learned the truth.

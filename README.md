@@ -42,7 +42,7 @@ To see the accident above, type `wait` and then `deny`. Not every broken sentenc
   made from that turn's partner and from exactly those who will overhear. It has a dash just when
   nobody will. Putting those into columns is only tested.
 - **Hearing.** Who hears you follows the rules of hearing in `help`. A guest catches just the pieces
-  that they heard, and each of their beliefs rests on words that they caught.
+  that they heard, and each of their beliefs rests on words that they caught, and that bear it out.
 - **Reactions.** A guest's gesture, their murmur and the page with their letter don't depend on any
   words but those that they caught. Nobody responds to a remark without hearing some of it, or
   "catches it all" without every piece. That every hearer's response is printed, that a quotation

@@ -99,7 +99,7 @@ pub fn Mind.of(owner: Guest, snatches: [Snatch]) -> Mind {
         and (belief.notion != :bells_letter or belief.snatch.remark == :explain)
     }
 
-    if mind.sense_of(snatch) is some(notion) {
+    if mind.sense_of(snatch) is some(notion) and not mind.is_only_reminded_by(snatch) {
       mind.beliefs.retain(belief => belief.snatch.remark != snatch.remark)
       mind.beliefs.push(Belief { notion, snatch })
     }
@@ -122,6 +122,11 @@ pub fn Mind.sense_of(self, snatch: Snatch) -> Notion? {
     :loved if @owner == :ashby and not @acquits_you() => :trifled_with
     notion => notion
   }
+}
+
+// An explanation without Miss Bell's name tells nothing new to someone who knows her secret.
+fn Mind.is_only_reminded_by(self, snatch: Snatch) -> Bool {
+  plain_sense(@owner, snatch) == :her_letter and @believes(:bells_letter)
 }
 
 pub fn Mind.believes(self, notion: Notion) -> Bool {

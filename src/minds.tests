@@ -85,7 +85,8 @@ test "a mind keeps the latest sense on each subject, and the latest scrap on any
     if plain_sense(owner, snatch) is none {
       if caught[at].1[..snatch.remark.pieces.size].has(:missed) { scraps.push(snatch) }
     } else if quoted.all(later => later.remark != snatch.remark) {
-      quoted.insert(0, snatch)
+      was_named = snatches[..at].any(earlier => plain_sense(owner, earlier) == :bells_letter)
+      if not (was_named and plain_sense(owner, snatch) == :her_letter) { quoted.insert(0, snatch) }
     }
   }
 
