@@ -72,6 +72,15 @@ test "Lady Crewe quotes the words that gave her niece away, and not a later echo
   })
 }
 
+test "you no longer carry the letters once Mr. Dacre turns to the carrier" with scenarios {
+  with_game(() => {
+    printed = unwrapped([run_command("", input: "wait 2\ndeny\nwait all\n").stdout])
+    expect printed.contains("I had better send the next by the carrier.")
+    expect printed.contains("Miss Bell's secret is safe")
+    expect not printed.contains("you are still carrying the letters")
+  })
+}
+
 // Types the actions and dances to the end. All that's printed after the opening has to be what the
 // model expects.
 fn expect_as_modelled(dance: Dance, actions: [Action]) {
