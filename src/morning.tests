@@ -95,3 +95,36 @@ test "the epilogue bears out the curate's letter" {
   expect words.contains("Miss Pratt") == his.contains("Misses Pratt")
   expect words.contains("Mr. Eames proposes") == his.contains("I shall call at eleven")
 }
+
+// In a list of choices, none stands for a turn of silence.
+test "after any evening, each thing that the epilogue tells is what the post foretold" (
+  dance: Dance,
+  choices: List<Remark?>,
+) {
+  var ball = Ball.new(dance)
+  for choice in choices {
+    if ball.is_over() { break }
+    if choice is some(remark) { _ = ball.say(remark) } else { _ = ball.wait() }
+  }
+
+  post = unwrapped(Guest.all.flat_map(writer => open_letter(ball, writer).lines))
+  is_secret = post.contains("off her food") and not post.contains("such a thing to tell her")
+  foretold: List<(Str, Bool)> = [
+    ("go down to the gate", post.contains("I am the man at the gate")),
+    ("stays a week", post.contains("put off my journey for a week")),
+    ("thinking well of you", post.contains("remain your friend")),
+    ("that you sent him", post.contains("the West Indies")),
+    ("still believing", post.contains("I shall be on the coach")),
+    ("Miss Bell marries", post.contains("He may have my niece")),
+    ("what her aunt heard", post.contains("Caithness")),
+    ("over the muffins", post.contains("off her food") and not is_secret),
+    ("secret is safe", is_secret),
+    ("still carrying the letters", is_secret and post.contains("I enclose a few lines")),
+    ("by the carrier", is_secret and post.contains("send the next by the carrier")),
+    ("Miss Pratt", post.contains("Misses Pratt")),
+    ("Mr. Eames proposes", post.contains("I shall call at eleven")),
+  ]
+
+  words = told(Outcome.of(ball), dance)
+  expect foretold.filter(((phrase, is_due)) => words.contains(phrase) != is_due) == []
+}
