@@ -33,6 +33,8 @@ SPEC.md is a short brief, so these were decided here. The owner may want them ot
 - Mrs. Fitch tells Miss Bell's secret unless she has been promised that her own is safe.
 - Mr. Eames proposes unless he believes in a rival, or that he was spurned, dismissed, insulted or
   threatened.
+- While Miss Bell's secret is safe, the player goes on carrying the letters, unless Mr. Dacre
+  believes that she is engaged to him or loves him. That doesn't change the epilogue's verdict.
 - A `wait` for more turns than are left is refused. An empty line shows the turn again.
 - If the input ends during the dance, that's quitting. If it ends afterward, the remaining letters
   are printed without a pause. Every ending exits with 0, and a wrong option or unreadable input

@@ -1,7 +1,7 @@
 // What a guest murmurs on taking the player's hand, too low for anyone else to hear. It's their
 // side of the conversation, and it hints at what they still need to be told.
 import ./minds { Mind }
-import ./outcome { is_put_off, means_to_tell, suit, would_consent }
+import ./outcome { is_put_off, means_to_tell, shuns_you, suit, would_consent }
 
 pub fn aside(mind: Mind) -> Str {
   match mind.owner {
@@ -78,7 +78,7 @@ fn aunt(mind: Mind) -> Str {
 }
 
 fn lover(mind: Mind) -> Str {
-  if mind.believes(:engaged) or mind.believes(:loved) {
+  if shuns_you(mind) {
     return "Miss Hartley, I fear that there has been some frightful mistake."
   }
 

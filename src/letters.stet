@@ -3,7 +3,7 @@ import ./ball { Ball }
 import ./cast { Guest }
 import ./comments { comment }
 import ./minds { Mind }
-import ./outcome { is_put_off, means_to_tell, suit, would_consent }
+import ./outcome { is_put_off, means_to_tell, shuns_you, suit, would_consent }
 import ./remarks { Remark }
 
 // Returns the letter's paragraphs.
@@ -74,8 +74,7 @@ fn resolution(mind: Mind) -> Str {
       "I shall not be at home to you until Thursday at the very soonest."
     :bell => "I write before my aunt is down. Come soon, and tell me about your Captain."
     :crewe => aunt(mind)
-    :dacre if mind.believes(:engaged) or mind.believes(:loved) =>
-      "In the circumstances I had better send the next by the carrier."
+    :dacre if shuns_you(mind) => "In the circumstances I had better send the next by the carrier."
     :dacre => "I enclose a few lines for the usual person. It is only eleven pages."
     :eames if is_put_off(mind) => """
       I had intended to put a Question to you today. You will now never know what it was. I dine

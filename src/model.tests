@@ -7,7 +7,7 @@ import ./dances { Dance }
 import ./letters { letter }
 import ./minds { Mind }
 import ./morning { epilogue }
-import ./outcome { Outcome, is_put_off, romance, suit }
+import ./outcome { Outcome, is_put_off, romance, shuns_you, suit }
 import ./reactions { gesture_on }
 import ./reading { CardRow, card_lines, floor_lines, printed_turns, read_card }
 import ./remarks { Remark, Snatch }
@@ -70,6 +70,7 @@ pub fn Model.morning(self) -> List<Text> {
     suit: suit(@mind(:ashby)),
     romance: romance(@mind(:crewe), @mind(:fitch)),
     is_rid_of_curate: is_put_off(@mind(:eames)),
+    is_go_between: not shuns_you(@mind(:dacre)),
   }
 
   lines + epilogue(@dance, ending).lines

@@ -32,11 +32,12 @@ table suit_ending(suit: Suit) -> Str {
   :misunderstands => "The Captain sails, still believing that your heart is Mr. Dacre's."
 }
 
-table romance_ending(romance: Romance) -> Str {
-  :blessed      => "Miss Bell marries Mr. Dacre, with her aunt in the front pew."
-  :still_secret => "Miss Bell's secret is safe, and you are still carrying the letters."
-  :forbidden    => "Miss Bell is sent to Caithness, on the strength of what her aunt heard you say."
-  :exposed      => "Mrs. Fitch tells Lady Crewe over the muffins, and Miss Bell is sent to Caithness."
+table romance_ending(romance: Romance, is_go_between: Bool) -> Str {
+  :blessed      | _     => "Miss Bell marries Mr. Dacre, with her aunt in the front pew."
+  :still_secret | true  => "Miss Bell's secret is safe, and you are still carrying the letters."
+  :still_secret | false => "Miss Bell's secret is safe, but the letters now go by the carrier."
+  :forbidden    | _     => "Miss Bell is sent to Caithness, on the strength of what her aunt heard you say."
+  :exposed      | _     => "Mrs. Fitch tells Lady Crewe over the muffins, and Miss Bell is sent to Caithness."
 }
 
 table verdict(suit: Suit, romance: Romance, is_rid_of_curate: Bool) -> Str {
@@ -55,7 +56,7 @@ pub fn epilogue(dance: Dance, ending: Outcome) -> Page {
   page.heading("What came of it")
   page.gap()
   page.prose(suit_ending(ending.suit), "  * ")
-  page.prose(romance_ending(ending.romance), "  * ")
+  page.prose(romance_ending(ending.romance, ending.is_go_between), "  * ")
   page.prose(
     if ending.is_rid_of_curate {
       "Mr. Eames is accepted by the fourth Miss Pratt."

@@ -6,7 +6,12 @@ import ./remarks { Remark }
 fn told(ending: Outcome, dance: Dance = :haste) -> Text { unwrapped(epilogue(dance, ending).lines) }
 
 fn any_ending() -> Outcome {
-  Outcome { suit: each(Suit.all), romance: each(Romance.all), is_rid_of_curate: each(true, false) }
+  Outcome {
+    suit: each(Suit.all),
+    romance: each(Romance.all),
+    is_rid_of_curate: each(true, false),
+    is_go_between: each(true, false),
+  }
 }
 
 test "the epilogue tells each of the three stories as it ended" {
@@ -18,7 +23,10 @@ test "the epilogue tells each of the three stories as it ended" {
   expect words.contains("sails, believing that you sent him") == (ending.suit == :rebuffed)
   expect words.contains("sails, still believing") == (ending.suit == :misunderstands)
   expect words.contains("Miss Bell marries") == (ending.romance == :blessed)
-  expect words.contains("Miss Bell's secret is safe") == (ending.romance == :still_secret)
+  is_secret = ending.romance == :still_secret
+  expect words.contains("Miss Bell's secret is safe") == is_secret
+  expect words.contains("you are still carrying") == (is_secret and ending.is_go_between)
+  expect words.contains("go by the carrier") == (is_secret and not ending.is_go_between)
   expect words.contains("what her aunt heard you say") == (ending.romance == :forbidden)
   expect words.contains("Mrs. Fitch tells Lady Crewe") == (ending.romance == :exposed)
   expect words.contains("the fourth Miss Pratt") == ending.is_rid_of_curate
@@ -56,7 +64,12 @@ fn one_of(remark: Remark, hearings: [Str]) -> List<(Remark, Str)> {
   if hearing == "" { [] } else { [(remark, hearing)] }
 }
 
-const untouched = Outcome { suit: :misunderstands, romance: :still_secret, is_rid_of_curate: false }
+const untouched = Outcome {
+  suit: :misunderstands,
+  romance: :still_secret,
+  is_rid_of_curate: false,
+  is_go_between: true,
+}
 
 test "the epilogue bears out the letters of Lady Crewe and Mrs. Fitch" {
   aunt = mind(

@@ -66,6 +66,9 @@ pub fn is_put_off(curate: Mind) -> Bool {
   )
 }
 
+// He would rather not have his letters carried by someone who means to have him herself.
+pub fn shuns_you(lover: Mind) -> Bool { lover.believes(:engaged) or lover.believes(:loved) }
+
 // What becomes of Miss Bell and Mr. Dacre.
 pub type Romance = blessed | still_secret | forbidden | exposed
 
@@ -94,7 +97,7 @@ pub fn romance(aunt: Mind, gossip: Mind) -> Romance {
   if means_to_tell(gossip) { :exposed } else { :still_secret }
 }
 
-pub data Outcome { suit: Suit, romance: Romance, is_rid_of_curate: Bool }
+pub data Outcome { suit: Suit, romance: Romance, is_rid_of_curate: Bool, is_go_between: Bool }
 
 spec fn has_caught_the_secret(ball: Ball, guest: Guest) -> Bool {
   any snatch in ball.snatches(guest) { gives_bell_away(snatch) }
@@ -105,6 +108,7 @@ pub fn Outcome.of(ball: Ball) -> Outcome {
   claim result.suit == suit(ball.mind(:ashby))
   claim result.romance == romance(ball.mind(:crewe), ball.mind(:fitch))
   claim result.is_rid_of_curate == is_put_off(ball.mind(:eames))
+  claim result.is_go_between == not shuns_you(ball.mind(:dacre))
 
   // The Captain proposes only on the evidence of his own ears.
   claim if result.suit == :proposes {
@@ -121,5 +125,6 @@ pub fn Outcome.of(ball: Ball) -> Outcome {
     suit: suit(ball.mind(:ashby)),
     romance: romance(ball.mind(:crewe), ball.mind(:fitch)),
     is_rid_of_curate: is_put_off(ball.mind(:eames)),
+    is_go_between: not shuns_you(ball.mind(:dacre)),
   }
 }

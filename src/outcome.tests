@@ -19,21 +19,34 @@ fn discreet_plan(dance: Dance) -> List<(Int, Remark)> {
   }
 }
 
+// At turn 13 of the first dance, Mr. Dacre overhears just the end of the denial.
 test "every dance can end in two weddings" {
   dance = each(Dance.all)
-  expect Outcome.of(play(dance, happiest_plan(dance)))
-    == Outcome { suit: :proposes, romance: :blessed, is_rid_of_curate: true }
+  expect Outcome.of(play(dance, happiest_plan(dance))) == Outcome {
+    suit: :proposes,
+    romance: :blessed,
+    is_rid_of_curate: true,
+    is_go_between: dance != :haste,
+  }
 }
 
 test "in every dance, you can win the Captain and keep the secret" {
   dance = each(Dance.all)
-  expect Outcome.of(play(dance, discreet_plan(dance)))
-    == Outcome { suit: :proposes, romance: :still_secret, is_rid_of_curate: true }
+  expect Outcome.of(play(dance, discreet_plan(dance))) == Outcome {
+    suit: :proposes,
+    romance: :still_secret,
+    is_rid_of_curate: true,
+    is_go_between: dance != :haste,
+  }
 }
 
 test "silence loses the Captain, and keeps the curate" {
-  expect Outcome.of(play(each(Dance.all), []))
-    == Outcome { suit: :misunderstands, romance: :still_secret, is_rid_of_curate: false }
+  expect Outcome.of(play(each(Dance.all), [])) == Outcome {
+    suit: :misunderstands,
+    romance: :still_secret,
+    is_rid_of_curate: false,
+    is_go_between: true,
+  }
 }
 
 test "the Captain's lesser endings" {
