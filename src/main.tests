@@ -81,6 +81,17 @@ test "you no longer carry the letters once Mr. Dacre turns to the carrier" with 
   })
 }
 
+test "Mr. Eames and Miss Bell don't touch you from elsewhere in the set" with scenarios {
+  (input, setting, touch) = each(
+    ("wait 8\npraise\n", "to Lady Crewe “well.”", "presses your hand"),
+    ("wait 21\nvouch\n", "Miss Bell catches “… Mr. Dacre is a fortune", "treads on your hem"),
+  )
+  with_game(() => {
+    printed = unwrapped([run_command("--dance magpie", input: input).stdout])
+    expect printed.contains(setting) and not printed.contains(touch)
+  })
+}
+
 // Types the actions and dances to the end. All that's printed after the opening has to be what the
 // model expects.
 fn expect_as_modelled(dance: Dance, actions: [Action]) {
