@@ -1,3 +1,4 @@
+import ./helpers { mind, snatch }
 import ./remarks { Remark }
 
 fn gesture(guest: Guest, turn: Int, remark: Remark) -> Text? {
@@ -18,4 +19,16 @@ test "the Captain shrinks from a declaration while he thinks you engaged" {
 
 test "a compliment to someone else is politely ignored" {
   expect gesture(:ashby, 4, :praise) == "affects not to have been listening"
+}
+
+// Anyone else may be far away, so the only thing of yours that they can turn to is your partner.
+test "only the guest who has your hand as a sentence ends can touch you" {
+  (guest, remark) = (each(Guest.all), each(Remark.all))
+  var pieces = ""
+  for _ in 0..each(0..remark.pieces.size) { pieces.add(each("M", "o", "-")) }
+  pieces.add(each("o", "-"))
+  for listener in [mind(guest, []), mind(guest, [(:deny, "MM"), (:explain, "MMM")])] {
+    done = gesture_on(listener, snatch(guest, remark, pieces))
+    expect done.count("your ") == done.count("your partner")
+  }
 }
