@@ -17,8 +17,9 @@ SPEC.md is a short brief, so these were decided here. The owner may want them ot
 6. A typing mistake, or a look at the card, never costs me a turn.
 
 ## Other rules
-- Guests respond when a sentence ends, with a gesture. Their murmured replies are for the player
-  alone, come when a turn is shown or waited through, and aren't repeated until they change.
+- Guests respond when a sentence ends, with a gesture, and only the one who then has the player's
+  hand may touch her. Their murmured replies are for the player alone, come when a turn is shown or
+  waited through, and aren't repeated until they change.
 - Pieces from separate sentences are never joined together.
 - A personal remark belongs to whoever has the player's hand at the words that matter: the last
   piece of `love` and `beg`, and the first of `praise` and `secret`.

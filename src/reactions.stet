@@ -51,6 +51,7 @@ table gesture_at_scrap(guest: Guest) -> Str {
   :ashby => "frowns, as at a signal half seen in fog"
 }
 
+// A guest may touch the player only over a notion that needs the last piece to be said to them.
 table gesture_at(guest: Guest, notion: Notion) -> Str {
   :ashby | :engaged                                  => "goes white, and dances on with dreadful correctness"
   :ashby | :free                                     => "misses a step for the first time in his life"
@@ -64,7 +65,7 @@ table gesture_at(guest: Guest, notion: Notion) -> Str {
   :bell  | :free                                     => "nods rather too hard"
   :bell  | :her_letter                               => "squeezes her fan until it cracks"
   :bell  | :bells_letter                             => "looks quickly to see where her aunt is"
-  :bell  | :dacre_mercenary                          => "treads on your hem, not by accident"
+  :bell  | :dacre_mercenary                          => "gives you a look that would turn milk"
   :bell  | :dacre_worthy                             => "glows like a lamp"
   :dacre | :engaged or :loved                        => "looks about him for a door"
   :dacre | :free                                     => "sags with relief"
@@ -78,7 +79,8 @@ table gesture_at(guest: Guest, notion: Notion) -> Str {
   :crewe | :threatened or :secret_kept               => "covers her diamonds with her fan"
   :eames | :engaged or :loves_another                => "droops, and begins counting the other single ladies"
   :eames | :free or :loves_nobody                    => "brightens alarmingly"
-  :eames | :loved or :asked_to_stay or :praised      => "presses your hand in both of his, which are damp"
+  :eames | :loved or :asked_to_stay                  => "presses your hand in both of his, which are damp"
+  :eames | :praised                                  => "points his toe, and admires it"
   :eames | :spurned or :dismissed or :insulted       => "swells with Christian forbearance"
   :fitch | :bells_letter                             => "shuts her eyes in pure happiness"
   :fitch | :engaged or :her_letter or :loves_another => "moves her lips, getting it by heart"
