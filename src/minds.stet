@@ -66,6 +66,11 @@ pub spec fn is_declaration_to(guest: Guest, snatch: Snatch) -> Bool {
   snatch.remark == :love and snatch.has(0) and snatch.addressee(1) == guest
 }
 
+spec fn clears_you(snatches: [Snatch]) -> Bool {
+  (any snatch in snatches { is_whole_denial(snatch) })
+    and any snatch in snatches { gives_bell_away(snatch) }
+}
+
 // The words say so by themselves. A declaration that's doubted is still a declaration.
 spec fn is_borne_out(owner: Guest, belief: Belief) -> Bool {
   meant: Notion = if belief.notion == :trifled_with { :loved } else { belief.notion }
@@ -89,8 +94,27 @@ pub fn Mind.of(owner: Guest, snatches: [Snatch]) -> Mind {
     any snatch in snatches { is_declaration_to(owner, snatch) }
   }
 
+  // The Captain believes no declaration that came before the denial or the explanation.
+  claim if owner == :ashby and result.believes(:loved) {
+    any at, snatch in snatches {
+      is_declaration_to(owner, snatch) and clears_you(snatches[..at])
+    }
+  }
+
   var mind = Mind { owner }
-  for snatch in snatches {
+  for done, snatch in snatches {
+    invariant if mind.believes(:free) {
+      any earlier in snatches[..done] { is_whole_denial(earlier) }
+    }
+
+    invariant mind.believes(:bells_letter)
+      == any earlier in snatches[..done] { gives_bell_away(earlier) }
+    invariant if owner == :ashby and mind.believes(:loved) {
+      any at, said in snatches {
+        is_declaration_to(owner, said) and clears_you(snatches[..at])
+      }
+    }
+
     invariant every belief in mind.beliefs { snatches.has(belief.snatch) }
     invariant every belief in mind.beliefs { is_borne_out(owner, belief) }
     invariant every belief in mind.beliefs {
