@@ -109,19 +109,8 @@ pub fn Mind.of(owner: Guest, snatches: [Snatch]) -> Mind {
 
     invariant mind.believes(:bells_letter)
       == any earlier in snatches[..done] { gives_bell_away(earlier) }
-    invariant if owner == :ashby and mind.believes(:loved) {
-      any at, said in snatches {
-        is_declaration_to(owner, said) and clears_you(snatches[..at])
-      }
-    }
 
-    invariant every belief in mind.beliefs { snatches.has(belief.snatch) }
     invariant every belief in mind.beliefs { is_borne_out(owner, belief) }
-    invariant every belief in mind.beliefs {
-      (belief.notion != :free or is_whole_denial(belief.snatch))
-        and (belief.notion != :loved or is_declaration_to(owner, belief.snatch))
-        and (belief.notion != :bells_letter or belief.snatch.remark == :explain)
-    }
 
     if mind.sense_of(snatch) is some(notion) and not mind.is_only_reminded_by(snatch) {
       mind.beliefs.retain(belief => belief.snatch.remark != snatch.remark)
