@@ -36,11 +36,13 @@ To see the accident above, type `wait` and then `deny`. Not every broken sentenc
 ## What's proved
 - **The floor.** Every step of every figure leaves exactly one dancer in each place, and nobody
   moves except as the step says. The floor that's drawn is that of the turn to be danced next, and
-  its marks show just your partner and those who overhear. Laying the names out is only tested.
+  the mark chosen for each guest says whether they're your partner, overhear or can't hear. Drawing
+  the names and marks in their places is only tested.
 - **The preview.** The meetings that are danced are the ones in the preview, in order, whatever you
   say, and the letters come only after all of them. The card has a row for each turn that it shows,
   made from that turn's partner and from exactly those who will overhear. It has a dash just when
-  nobody will. Putting those into columns is only tested.
+  nobody will. The rest is only tested: how many turns it shows, its other columns, what `try`
+  shows, and the partners' names that are printed as you speak or wait.
 - **Hearing.** Who hears you follows the rules of hearing in `help`. A guest catches just the pieces
   that they heard, and each of their beliefs rests on words that they caught, and that bear it out.
 - **Reactions.** A guest's gesture, their murmur and the page with their letter don't depend on any
@@ -52,18 +54,19 @@ To see the accident above, type `wait` and then `deny`. Not every broken sentenc
   isn't understood. Working out which command a line means is only tested.
 - **The endings.** They follow from what the guests believe, by the rules in NOTES.md. The Captain
   never proposes unless he himself caught your whole denial, Miss Bell's name in your explanation,
-  and a declaration that ended while he had your hand. Miss Bell comes to no harm unless her aunt or
-  Mrs. Fitch caught her name, and nobody who has learned her secret forgets it. What the other
-  fragments are taken to mean, and the words that tell each ending, are only tested.
+  and after both, a declaration that ended while he had your hand. Miss Bell comes to no harm unless
+  her aunt or Mrs. Fitch caught her name, and nobody who has learned her secret forgets it. What the
+  other fragments are taken to mean, when Mr. Dacre stops sending his letters by you, and the words
+  that tell each ending, are only tested.
 
-The proofs about what's shown stop at the text that's put on a page. Wrapping it and printing it are
-only tested.
+Wrapping the text and printing it are only tested.
 
 ## What's only tested
 These are tried in every case:
 - The printed floor and card at each turn of each dance, read back and compared with the call, with
   each other and with the rules of hearing.
 - What each way of catching each remark means to each guest, and how it's quoted.
+- No gesture touches you, unless that guest has your hand as the sentence ends.
 - The epilogue's words for each ending.
 - Each dance can reach the happiest ending, and silence doesn't. The solutions are in
   src/outcome.tests and test/run.sh, so don't look there before you play.
