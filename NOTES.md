@@ -7,6 +7,19 @@ SPEC.md is a short brief, so these were decided here. The owner may want them ot
   said, and people make what they can of the beginning.
 - **May dancers pass on what they heard?** Not during the dance, and not before they write. Each
   letter rests on its writer's own ears, though it may announce that its writer means to tell.
+- **Should an aunt who has been won over consent when it's Mrs. Fitch who tells her?** She doesn't:
+  she has to hear it from the player. In The Magpie, after `vouch`, `wait 8` and `explain`, she
+  calls Mr. Dacre honest and wishes that he loved her niece, and still sends the girl to Caithness.
+  If she consented, there could be more ways to the happiest ending.
+- **Does overhearing a whole personal remark clear up a scrap of it?** Not if the whole one was
+  meant for someone else. In The Magpie, after `secret`, `wait 18` and `secret`, Mrs. Fitch has
+  heard the sentence through once, and still asks for the rest. She could drop the scrap, as she
+  does for news.
+- **Does a declaration that the Captain doubts undo a rebuff?** It does, as his latest word from the
+  player. So he may sail mistaken, where he would have sailed rebuffed. The rebuff could stand until
+  he believes her.
+- **Should guests notice a repeat?** They make the same gesture again, so the Captain can miss a
+  step "for the first time in his life" twice. They could have a gesture for old news.
 
 ## Rules that must always hold
 1. Every figure leaves exactly one dancer in each place. Nobody is lost or doubled.
@@ -31,12 +44,14 @@ SPEC.md is a short brief, so these were decided here. The owner may want them ot
   begged to, or if he was told too early that he's loved and has since learned the truth.
 - Lady Crewe, if she learns the secret, consents only if she thinks well of Mr. Dacre and isn't
   insulted, or if she fears for her own secret. Once she knows, Mrs. Fitch's news changes nothing.
+  If she first learns it from Mrs. Fitch, she never consents.
 - Mrs. Fitch tells Miss Bell's secret unless she has been promised that her own is safe.
 - Mr. Eames proposes unless he believes in a rival, or that he was spurned, dismissed, insulted or
   threatened.
 - While Miss Bell's secret is safe, the player goes on carrying the letters, unless Mr. Dacre
   believes that she is engaged to him or loves him. That doesn't change the epilogue's verdict.
 - A `wait` for more turns than are left is refused. An empty line shows the turn again.
+- Any line opens the next letter, except `quit`, which leaves the rest and the epilogue unread.
 - If the input ends during the dance, that's quitting. If it ends afterward, the remaining letters
   are printed without a pause. Every ending exits with 0, and a wrong option or unreadable input
   with 2.
