@@ -92,6 +92,43 @@ test "Mr. Eames and Miss Bell don't touch you from elsewhere in the set" with sc
   })
 }
 
+// Returns all that's printed, however it was wrapped.
+fn evening(dance: Dance, input: Str) -> Text {
+  result = run_command("--dance {dance.name}", input: input)
+  expect result.exit_code == 0 and result.stderr == ""
+  unwrapped([result.stdout])
+}
+
+// She is persuaded in the first two evenings, and frightened in the third.
+test "a willing aunt consents, though it's Mrs. Fitch who tells her" with scenarios {
+  (dance, input, verdict) = each(
+    (Dance.magpie, "vouch\nwait 8\nexplain\n", "You have made a match, though not your own."),
+    (
+      :aunt,
+      "vouch\nwait 4\nexplain\ndeny\nwait 6\nlove\n",
+      "Two weddings, and Mrs. Fitch takes the credit for one.",
+    ),
+    (:haste, "secret\nwait 11\nexplain\n", "You have made a match, though not your own."),
+  )
+  with_game(() => {
+    printed = evening(dance, input + "wait all\n")
+    expect printed.contains("My niece is off her food.")
+    expect printed.contains(
+      "* Mrs. Fitch tells Lady Crewe over the muffins, and is vexed to find her willing. "
+        + "Miss Bell marries Mr. Dacre. *"
+    )
+    expect printed.contains(verdict)
+  })
+}
+
+test "an aunt who was won over and then slighted still sends Miss Bell away" with scenarios {
+  with_game(() => {
+    printed = evening(:magpie, "vouch\nwait 7\npraise\nexplain\nwait all\n")
+    expect printed.contains("over the muffins, and Miss Bell is sent to Caithness.")
+    expect printed.ends_with("It might have been better to sit this one out.")
+  })
+}
+
 // Types the actions and dances to the end. All that's printed after the opening has to be what the
 // model expects.
 fn expect_as_modelled(dance: Dance, actions: [Action]) {
