@@ -78,11 +78,16 @@ pub fn romance(aunt: Mind, gossip: Mind) -> Romance {
     aunt.believes(:bells_letter) or gossip.believes(:bells_letter)
   }
 
-  // She marries just when her aunt knows, and is frightened, or persuaded and not slighted.
-  claim (result == :blessed)
-    == (aunt.believes(:bells_letter)
-      and (aunt.believes(:threatened)
-        or (aunt.believes(:dacre_worthy) and not aunt.believes(:insulted))))
+  // Her aunt is willing if she's frightened, or persuaded and not slighted.
+  spec is_willing =
+    aunt.believes(:threatened) or (aunt.believes(:dacre_worthy) and not aunt.believes(:insulted))
+  spec is_told = gossip.believes(:bells_letter) and not gossip.believes(:secret_kept)
+  spec finds_out = aunt.believes(:bells_letter) or is_told
+
+  // She marries just when her aunt is willing and finds out, from anyone. Only an unwilling aunt
+  // sends her away.
+  claim (result == :blessed) == (finds_out and is_willing)
+  claim (result is :forbidden | :exposed) == (finds_out and not is_willing)
 
   // Mrs. Fitch tells unless she has had a promise, and it only matters if the aunt doesn't know.
   claim (result == :exposed)
