@@ -7,10 +7,6 @@ SPEC.md is a short brief, so these were decided here. The owner may want them ot
   said, and people make what they can of the beginning.
 - **May dancers pass on what they heard?** Not during the dance, and not before they write. Each
   letter rests on its writer's own ears, though it may announce that its writer means to tell.
-- **Should an aunt who has been won over consent when it's Mrs. Fitch who tells her?** She doesn't:
-  she has to hear it from the player. In The Magpie, after `vouch`, `wait 8` and `explain`, she
-  calls Mr. Dacre honest and wishes that he loved her niece, and still sends the girl to Caithness.
-  If she consented, there could be more ways to the happiest ending.
 - **Does overhearing a whole personal remark clear up a scrap of it?** Not if the whole one was
   meant for someone else. In The Magpie, after `secret`, `wait 18` and `secret`, Mrs. Fitch has
   heard the sentence through once, and still asks for the rest. She could drop the scrap, as she
@@ -28,6 +24,8 @@ SPEC.md is a short brief, so these were decided here. The owner may want them ot
 4. Once I begin a sentence, it goes on, a piece at each turn, to whoever arrives next.
 5. Every dance can be brought to the happiest ending, and keeping silent never gets me there.
 6. A typing mistake, or a look at the card, never costs me a turn.
+7. Miss Bell marries just when her aunt is willing and learns the secret, whether from me or from
+   Mrs. Fitch.
 
 ## Other rules
 - Guests respond when a sentence ends, with a gesture, and only the one who then has the player's
@@ -42,9 +40,12 @@ SPEC.md is a short brief, so these were decided here. The owner may want them ot
 - The Captain believes a declaration only if he already has the denial and the explanation. If the
   last thing that he took to heart was a rebuff, he leaves. Otherwise he stays a week if he was
   begged to, or if he was told too early that he's loved and has since learned the truth.
-- Lady Crewe, if she learns the secret, consents only if she thinks well of Mr. Dacre and isn't
-  insulted, or if she fears for her own secret. Once she knows, Mrs. Fitch's news changes nothing.
-  If she first learns it from Mrs. Fitch, she never consents.
+- Lady Crewe is willing if she thinks well of Mr. Dacre and isn't insulted, or if she fears for her
+  own secret. If she learns Miss Bell's and is unwilling, she sends her to Caithness. Once she
+  knows, Mrs. Fitch's news changes nothing.
+- Mrs. Fitch's news comes at breakfast, so it changes no letter. A match that it brings about gets
+  the same verdict as any other, except that "A perfect figure" becomes "Two weddings, and Mrs.
+  Fitch takes the credit for one."
 - Mrs. Fitch tells Miss Bell's secret unless she has been promised that her own is safe.
 - Mr. Eames proposes unless he believes in a rival, or that he was spurned, dismissed, insulted or
   threatened.

@@ -54,10 +54,11 @@ To see the accident above, type `wait` and then `deny`. Not every broken sentenc
   isn't understood. Working out which command a line means is only tested.
 - **The endings.** They follow from what the guests believe, by the rules in NOTES.md. The Captain
   never proposes unless he himself caught your whole denial, Miss Bell's name in your explanation,
-  and after both, a declaration that ended while he had your hand. Miss Bell comes to no harm unless
-  her aunt or Mrs. Fitch caught her name, and nobody who has learned her secret forgets it. What the
-  other fragments are taken to mean, when Mr. Dacre stops sending his letters by you, and the words
-  that tell each ending, are only tested.
+  and after both, a declaration that ended while he had your hand. Miss Bell marries just when her
+  aunt is willing and learns the secret, from you or from Mrs. Fitch. She comes to no harm unless
+  one of those two caught her name, and nobody who has learned her secret forgets it. What the other
+  fragments are taken to mean, when Mr. Dacre stops sending his letters by you, and the words that
+  tell each ending, are only tested.
 
 Wrapping the text and printing it are only tested.
 

@@ -34,6 +34,10 @@ table suit_ending(suit: Suit) -> Str {
 
 table romance_ending(romance: Romance, is_go_between: Bool) -> Str {
   :blessed      | _     => "Miss Bell marries Mr. Dacre, with her aunt in the front pew."
+  :conceded     | _     => """
+    Mrs. Fitch tells Lady Crewe over the muffins, and is vexed to find her willing. Miss Bell
+    marries Mr. Dacre.
+    """
   :still_secret | true  => "Miss Bell's secret is safe, and you are still carrying the letters."
   :still_secret | false => "Miss Bell's secret is safe, but the letters now go by the carrier."
   :forbidden    | _     => "Miss Bell is sent to Caithness, on the strength of what her aunt heard you say."
@@ -41,14 +45,15 @@ table romance_ending(romance: Romance, is_go_between: Bool) -> Str {
 }
 
 table verdict(suit: Suit, romance: Romance, is_rid_of_curate: Bool) -> Str {
-  :proposes | :blessed                  | true  => "A perfect figure. It could not have been better danced."
-  :proposes | :still_secret             | true  => "Handsomely danced. A bolder woman might have made it two weddings."
-  :proposes | :blessed or :still_secret | false => "Happily danced, but for one long afternoon."
-  :proposes | _                         | _     => "You have your happiness, and your friend has paid for it."
-  _         | :blessed                  | _     => "You have made a match, though not your own."
-  :stays    | _                         | _     => "The music has stopped, but the dance is not quite over."
-  _         | :still_secret             | _     => "So much was left unsaid."
-  _         | _                         | _     => "It might have been better to sit this one out."
+  :proposes | :blessed                               | true  => "A perfect figure. It could not have been better danced."
+  :proposes | :conceded                              | true  => "Two weddings, and Mrs. Fitch takes the credit for one."
+  :proposes | :still_secret                          | true  => "Handsomely danced. A bolder woman might have made it two weddings."
+  :proposes | :blessed or :conceded or :still_secret | false => "Happily danced, but for one long afternoon."
+  :proposes | _                                      | _     => "You have your happiness, and your friend has paid for it."
+  _         | :blessed or :conceded                  | _     => "You have made a match, though not your own."
+  :stays    | _                                      | _     => "The music has stopped, but the dance is not quite over."
+  _         | :still_secret                          | _     => "So much was left unsaid."
+  _         | _                                      | _     => "It might have been better to sit this one out."
 }
 
 pub fn epilogue(dance: Dance, ending: Outcome) -> Page {

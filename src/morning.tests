@@ -1,7 +1,7 @@
-import ./helpers { mind }
+import ./helpers { mind, snatch }
 import ./outcome { is_put_off, romance, suit }
 import ./reading { unwrapped }
-import ./remarks { Remark }
+import ./remarks { Remark, Snatch }
 
 fn told(ending: Outcome, dance: Dance = :haste) -> Text { unwrapped(epilogue(dance, ending).lines) }
 
@@ -22,13 +22,16 @@ test "the epilogue tells each of the three stories as it ended" {
   expect words.contains("sails, thinking well of you") == (ending.suit == :parts_friends)
   expect words.contains("sails, believing that you sent him") == (ending.suit == :rebuffed)
   expect words.contains("sails, still believing") == (ending.suit == :misunderstands)
-  expect words.contains("Miss Bell marries") == (ending.romance == :blessed)
+  expect words.contains("Miss Bell marries") == (ending.romance is :blessed | :conceded)
+  expect words.contains("in the front pew") == (ending.romance == :blessed)
+  expect words.contains("vexed to find her willing") == (ending.romance == :conceded)
+  expect words.contains("sent to Caithness") == (ending.romance is :forbidden | :exposed)
   is_secret = ending.romance == :still_secret
   expect words.contains("Miss Bell's secret is safe") == is_secret
   expect words.contains("you are still carrying") == (is_secret and ending.is_go_between)
   expect words.contains("go by the carrier") == (is_secret and not ending.is_go_between)
   expect words.contains("what her aunt heard you say") == (ending.romance == :forbidden)
-  expect words.contains("Mrs. Fitch tells Lady Crewe") == (ending.romance == :exposed)
+  expect words.contains("Mrs. Fitch tells Lady Crewe") == (ending.romance is :conceded | :exposed)
   expect words.contains("the fourth Miss Pratt") == ending.is_rid_of_curate
   expect words.contains("Mr. Eames proposes") == not ending.is_rid_of_curate
 }
@@ -36,16 +39,17 @@ test "the epilogue tells each of the three stories as it ended" {
 test "each verdict is given for just the endings that it describes" {
   ending = any_ending()
   words = told(ending)
-  (is_wed, is_blessed) = (ending.suit == :proposes, ending.romance == :blessed)
+  (is_wed, is_match) = (ending.suit == :proposes, ending.romance is :blessed | :conceded)
   is_sent_away = ending.romance is :forbidden | :exposed
   is_rid = ending.is_rid_of_curate
   is_lost = not is_wed and ending.suit != :stays
-  expect words.contains("A perfect figure.") == (is_wed and is_blessed and is_rid)
+  expect words.contains("A perfect figure.") == (is_wed and ending.romance == :blessed and is_rid)
+  expect words.contains("takes the credit") == (is_wed and ending.romance == :conceded and is_rid)
   expect words.contains("A bolder woman") == (is_wed and ending.romance == :still_secret and is_rid)
   expect words.contains("one long afternoon") == (is_wed and not is_sent_away and not is_rid)
   expect words.contains("your friend has paid for it") == (is_wed and is_sent_away)
-  expect words.contains("though not your own") == (not is_wed and is_blessed)
-  expect words.contains("not quite over") == (ending.suit == :stays and not is_blessed)
+  expect words.contains("though not your own") == (not is_wed and is_match)
+  expect words.contains("not quite over") == (ending.suit == :stays and not is_match)
   expect words.contains("left unsaid") == (is_lost and ending.romance == :still_secret)
   expect words.contains("sit this one out") == (is_lost and is_sent_away)
 }
@@ -71,20 +75,29 @@ const untouched = Outcome {
   is_go_between: true,
 }
 
+// Lady Crewe writes before breakfast. What she does then shows in the letter that she would have
+// written, had she heard the secret herself.
+fn would_give_her_niece(caught: [Snatch]) -> Bool {
+  informed = Mind.of(:crewe, caught + [snatch(:crewe, :explain, "ooo")])
+  unwrapped(letter(informed)).contains("He may have my niece")
+}
+
 test "the epilogue bears out the letters of Lady Crewe and Mrs. Fitch" {
-  aunt = mind(
-    :crewe,
-    one_of(:explain, ["", "ooo"])
-      + one_of(:vouch, ["", "oo", "-o"])
-      + one_of(:praise, ["", "M-"])
-      + one_of(:secret, ["", "MMM", "M--"]),
-  )
+  heard = one_of(:explain, ["", "ooo"])
+    + one_of(:vouch, ["", "oo", "-o"])
+    + one_of(:praise, ["", "M-"])
+    + one_of(:secret, ["", "MMM", "M--"])
+  caught = heard.map(((remark, pieces)) => snatch(:crewe, remark, pieces))
+  aunt = Mind.of(:crewe, caught)
   gossip = mind(:fitch, one_of(:explain, ["", "ooo"]) + one_of(:secret, ["", "MMM"]))
   (aunts, gossips) = (unwrapped(letter(aunt)), unwrapped(letter(gossip)))
   words = told(Outcome { ..untouched, romance: romance(aunt, gossip) })
   is_betrayed = aunts.contains("off her food") and gossips.contains("such a thing to tell her")
-  expect words.contains("Miss Bell marries") == aunts.contains("He may have my niece")
-  expect words.contains("Caithness") == (aunts.contains("Caithness") or is_betrayed)
+  is_willing = would_give_her_niece(caught)
+  expect words.contains("Miss Bell marries")
+    == (aunts.contains("He may have my niece") or (is_betrayed and is_willing))
+  expect words.contains("Caithness")
+    == (aunts.contains("Caithness") or (is_betrayed and not is_willing))
   expect words.contains("over the muffins") == is_betrayed
 }
 
@@ -122,15 +135,18 @@ test "after any evening, each thing that the epilogue tells is what the post for
 
   post = unwrapped(Guest.all.flat_map(writer => open_letter(ball, writer).lines))
   is_secret = post.contains("off her food") and not post.contains("such a thing to tell her")
+  is_betrayed = post.contains("off her food") and not is_secret
+  is_conceded = is_betrayed and would_give_her_niece(ball.snatches(:crewe))
   foretold: List<(Str, Bool)> = [
     ("go down to the gate", post.contains("I am the man at the gate")),
     ("stays a week", post.contains("put off my journey for a week")),
     ("thinking well of you", post.contains("remain your friend")),
     ("that you sent him", post.contains("the West Indies")),
     ("still believing", post.contains("I shall be on the coach")),
-    ("Miss Bell marries", post.contains("He may have my niece")),
+    ("Miss Bell marries", post.contains("He may have my niece") or is_conceded),
+    ("vexed to find her willing", is_conceded),
     ("what her aunt heard", post.contains("Caithness")),
-    ("over the muffins", post.contains("off her food") and not is_secret),
+    ("over the muffins", is_betrayed),
     ("secret is safe", is_secret),
     ("still carrying the letters", is_secret and post.contains("I enclose a few lines")),
     ("by the carrier", is_secret and post.contains("send the next by the carrier")),

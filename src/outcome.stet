@@ -70,7 +70,12 @@ pub fn is_put_off(curate: Mind) -> Bool {
 pub fn shuns_you(lover: Mind) -> Bool { lover.believes(:engaged) or lover.believes(:loved) }
 
 // What becomes of Miss Bell and Mr. Dacre.
-pub type Romance = blessed | still_secret | forbidden | exposed
+pub type Romance =
+  | blessed   // Her aunt hears it from the player, and consents.
+  | conceded  // Her aunt hears it from Mrs. Fitch, and consents.
+  | still_secret
+  | forbidden  // Her aunt hears it from the player, and sends her away.
+  | exposed    // Her aunt hears it from Mrs. Fitch, and sends her away.
 
 pub fn romance(aunt: Mind, gossip: Mind) -> Romance {
   // Miss Bell never suffers unless one of these two learned her secret.
@@ -86,20 +91,18 @@ pub fn romance(aunt: Mind, gossip: Mind) -> Romance {
 
   // She marries just when her aunt is willing and finds out, from anyone. Only an unwilling aunt
   // sends her away.
-  claim (result == :blessed) == (finds_out and is_willing)
+  claim (result is :blessed | :conceded) == (finds_out and is_willing)
   claim (result is :forbidden | :exposed) == (finds_out and not is_willing)
 
   // Mrs. Fitch tells unless she has had a promise, and it only matters if the aunt doesn't know.
-  claim (result == :exposed)
-    == (gossip.believes(:bells_letter)
-      and not gossip.believes(:secret_kept)
-      and not aunt.believes(:bells_letter))
+  claim (result is :conceded | :exposed) == (is_told and not aunt.believes(:bells_letter))
 
   if aunt.believes(:bells_letter) {
     return if would_consent(aunt) { :blessed } else { :forbidden }
   }
 
-  if means_to_tell(gossip) { :exposed } else { :still_secret }
+  if not means_to_tell(gossip) { return :still_secret }
+  if would_consent(aunt) { :conceded } else { :exposed }
 }
 
 pub data Outcome { suit: Suit, romance: Romance, is_rid_of_curate: Bool, is_go_between: Bool }
@@ -124,7 +127,7 @@ pub fn Outcome.of(ball: Ball) -> Outcome {
 
   // Miss Bell's fate is changed only by someone who caught her name.
   claim (result.romance is :blessed | :forbidden) == has_caught_the_secret(ball, :crewe)
-  claim if result.romance == :exposed { has_caught_the_secret(ball, :fitch) }
+  claim if result.romance is :conceded | :exposed { has_caught_the_secret(ball, :fitch) }
 
   Outcome {
     suit: suit(ball.mind(:ashby)),

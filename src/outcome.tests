@@ -75,6 +75,15 @@ test "an aunt who knows must be persuaded and not slighted, or else frightened" 
   expect romance(mind(:crewe, [(:explain, "MMM"), (:secret, "M--")]), gossip) == :blessed
 }
 
+test "an aunt who hears it from Mrs. Fitch consents on the same terms" {
+  gossip = mind(:fitch, [(:explain, "ooo")])
+  expect romance(mind(:crewe, [(:vouch, "MM")]), gossip) == :conceded
+  expect romance(mind(:crewe, [(:vouch, "MM"), (:praise, "M-")]), gossip) == :exposed
+  expect romance(mind(:crewe, [(:praise, "M-"), (:secret, "M--")]), gossip) == :conceded
+  expect romance(mind(:crewe, [(:secret, "MMM")]), gossip) == :exposed
+  expect romance(mind(:crewe, [(:vouch, "MM"), (:explain, "MMM")]), gossip) == :blessed
+}
+
 test "Mrs. Fitch is silenced by a promise, and not by a threat" {
   aunt = mind(:crewe, [])
   expect romance(aunt, mind(:fitch, [(:explain, "ooo")])) == :exposed
