@@ -129,6 +129,19 @@ test "an aunt who was won over and then slighted still sends Miss Bell away" wit
   })
 }
 
+// Mrs. Fitch, Miss Bell and Lady Crewe each overhear all of the first, and a scrap of the second.
+test "nobody asks for the rest of a secret that they overheard in full" with scenarios {
+  with_game(() => {
+    printed = evening(:magpie, "secret\nwait 18\nsecret\n")
+    expect printed.contains(
+      "Mrs. Fitch catches “I know your secret, and I shall tell it …” and very"
+    )
+    expect printed.contains("dear Miss Hartley, I had not one thing worth repeating")
+    expect printed.contains("Dearest Nell, We had hardly a word together")
+    expect printed.contains("the following. You troubled me with little conversation.")
+  })
+}
+
 // Types the actions and dances to the end. All that's printed after the opening has to be what the
 // model expects.
 fn expect_as_modelled(dance: Dance, actions: [Action]) {
