@@ -17,6 +17,17 @@ pub fn snatch(listener: Guest, remark: Remark, pieces: Str) -> Snatch {
   Snatch { remark, said_to }
 }
 
+// Lists the marks for every way of catching some of a remark, even one that the dance cuts short.
+pub fn hearings(remark: Remark) -> List<Text> {
+  var found = List<Text>(), latest: List<Text> = [""]
+  for _ in remark.pieces {
+    latest = latest.flat_map(start => ["M", "o", "-"].map(mark => "{start}{mark}"))
+    found.extend(latest)
+  }
+
+  found.filter(pieces => pieces.count("-") < pieces.size)
+}
+
 pub fn mind(owner: Guest, caught: [(Remark, Str)]) -> Mind {
   Mind.of(owner, caught.map(((remark, pieces)) => snatch(owner, remark, pieces)))
 }

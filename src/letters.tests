@@ -1,7 +1,7 @@
 import ./ball { Ball }
 import ./dances { Dance }
 import ./hearing { hears }
-import ./helpers { mind }
+import ./helpers { hearings, mind }
 import ./remarks { Remark }
 
 test "a letter quotes just what its writer caught" {
@@ -88,4 +88,22 @@ test "the lovers take alarm only at what they caught" {
 
 test "Mrs. Fitch has nothing to tell or to keep, unless she heard it" {
   expect written(:fitch, [(:secret, each("MMM", "M--", "ooo"))]).contains("nothing at all to tell")
+}
+
+test "no letter wonders at a remark that its writer caught whole, earlier or later" {
+  (writer, remark) = (each(Guest.all), each(Remark.all))
+  other: Remark = if remark == :deny { :vouch } else { :deny }
+  other_scrap = "“{other.pieces[0]} …” {on_a_scrap(writer)}"
+  for whole in hearings(remark) {
+    if whole.has('-') or whole.size < remark.pieces.size { continue }
+    for part in hearings(remark) {
+      both: List<(Remark, Str)> = [(remark, whole), (remark, part)]
+      for caught in [both, both.reversed()] {
+        words = written(writer, caught)
+        expect not words.contains(on_a_scrap(writer))
+        expect words.contains("“") or words == written(writer, [])
+        expect written(writer, [(other, "o-")] + caught).contains(other_scrap)
+      }
+    }
+  }
 }

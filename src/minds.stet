@@ -77,12 +77,22 @@ spec fn is_borne_out(owner: Guest, belief: Belief) -> Bool {
   plain_sense(owner, belief.snatch) == meant
 }
 
+spec fn is_heard_in_full(snatch: Snatch) -> Bool {
+  snatch.said_to.size == snatch.remark.pieces.size
+    and every addressee in snatch.said_to { addressee is not none }
+}
+
 pub fn Mind.of(owner: Guest, snatches: [Snatch]) -> Mind {
   // Every belief rests on words that this guest caught, and that bear it out.
   claim result.owner == owner
   claim every belief in result.beliefs { snatches.has(belief.snatch) }
   claim every belief in result.beliefs { is_borne_out(owner, belief) }
   claim if result.last_scrap is some(scrap) { snatches.has(scrap) }
+
+  // Nobody wonders at a remark that they heard in full, at any time and whoever it was meant for.
+  claim every snatch in snatches {
+    if is_heard_in_full(snatch) { result.last_scrap?.remark != snatch.remark }
+  }
 
   // Nobody knows Miss Bell's secret without having caught it, or forgets it afterward.
   claim result.believes(:bells_letter) == any snatch in snatches { gives_bell_away(snatch) }

@@ -80,10 +80,11 @@ test "a mind keeps the latest sense on each subject, and the latest scrap on any
   caught: List<(Remark, [Mark; 3])>,
 ) {
   snatches = caught.map(((remark, marks)) => marked(owner, remark, marks))
-  var quoted = List<Snatch>(), scraps = List<Snatch>()
+  var quoted = List<Snatch>(), scraps = List<Snatch>(), heard_in_full = List<Remark>()
   for at, snatch in reverse snatches {
     if plain_sense(owner, snatch) is none {
-      if caught[at].1[..snatch.remark.pieces.size].has(:missed) { scraps.push(snatch) }
+      has_gap = caught[at].1[..snatch.remark.pieces.size].has(:missed)
+      if has_gap { scraps.push(snatch) } else { heard_in_full.push(snatch.remark) }
     } else if quoted.all(later => later.remark != snatch.remark) {
       was_named = snatches[..at].any(earlier => plain_sense(owner, earlier) == :bells_letter)
       if not (was_named and plain_sense(owner, snatch) == :her_letter) { quoted.insert(0, snatch) }
@@ -92,8 +93,8 @@ test "a mind keeps the latest sense on each subject, and the latest scrap on any
 
   concluded = Mind.of(owner, snatches)
   expect concluded.beliefs.map(belief => belief.snatch) == quoted
-  expect concluded.last_scrap
-    == scraps.first_where(scrap => quoted.all(understood => understood.remark != scrap.remark))
+  cleared_up = quoted.map(understood => understood.remark) + heard_in_full
+  expect concluded.last_scrap == scraps.first_where(scrap => not cleared_up.has(scrap.remark))
 }
 
 // In a pattern, `h` is a piece that was heard in either way, and `?` is any piece.
