@@ -7,10 +7,6 @@ SPEC.md is a short brief, so these were decided here. The owner may want them ot
   said, and people make what they can of the beginning.
 - **May dancers pass on what they heard?** Not during the dance, and not before they write. Each
   letter rests on its writer's own ears, though it may announce that its writer means to tell.
-- **Does overhearing a whole personal remark clear up a scrap of it?** Not if the whole one was
-  meant for someone else. In The Magpie, after `secret`, `wait 18` and `secret`, Mrs. Fitch has
-  heard the sentence through once, and still asks for the rest. She could drop the scrap, as she
-  does for news.
 - **Does a declaration that the Captain doubts undo a rebuff?** It does, as his latest word from the
   player. So he may sail mistaken, where he would have sailed rebuffed. The rebuff could stand until
   he believes her.
@@ -26,6 +22,7 @@ SPEC.md is a short brief, so these were decided here. The owner may want them ot
 6. A typing mistake, or a look at the card, never costs me a turn.
 7. Miss Bell marries just when her aunt is willing and learns the secret, whether from me or from
    Mrs. Fitch.
+8. No letter wonders at a scrap of a sentence that its writer heard in full.
 
 ## Other rules
 - Guests respond when a sentence ends, with a gesture, and only the one who then has the player's
@@ -37,6 +34,9 @@ SPEC.md is a short brief, so these were decided here. The owner may want them ot
 - On each subject, a guest believes the latest words that made sense, but Miss Bell's secret can't
   be unheard, so an explanation without her name never replaces one that had it. A letter quotes
   those words, and the latest scrap that still makes no sense.
+- A scrap is cleared up, for the letter, if its writer has a belief on that subject, or caught the
+  remark whole, earlier or later and whoever it was meant for. A letter with nothing left to quote
+  reads as if its writer had caught nothing.
 - The Captain believes a declaration only if he already has the denial and the explanation. If the
   last thing that he took to heart was a rebuff, he leaves. Otherwise he stays a week if he was
   begged to, or if he was told too early that he's loved and has since learned the truth.

@@ -45,6 +45,8 @@ To see the accident above, type `wait` and then `deny`. Not every broken sentenc
   shows, and the partners' names that are printed as you speak or wait.
 - **Hearing.** Who hears you follows the rules of hearing in `help`. A guest catches just the pieces
   that they heard, and each of their beliefs rests on words that they caught, and that bear it out.
+  The scrap that they're left wondering at is never from a remark that they caught whole. Which
+  other scrap it is, and putting it in the letter, are only tested.
 - **Reactions.** A guest's gesture, their murmur and the page with their letter don't depend on any
   words but those that they caught. Nobody responds to a remark without hearing some of it, or
   "catches it all" without every piece. That every hearer's response is printed, that a quotation
@@ -67,6 +69,7 @@ These are tried in every case:
 - The printed floor and card at each turn of each dance, read back and compared with the call, with
   each other and with the rules of hearing.
 - What each way of catching each remark means to each guest, and how it's quoted.
+- No letter wonders at a remark that's caught once whole and once in part, in either order.
 - No gesture touches you, unless that guest has your hand as the sentence ends.
 - The epilogue's words for each ending.
 - Each dance can reach the happiest ending, and silence doesn't. The solutions are in

@@ -129,9 +129,14 @@ pub fn Mind.of(owner: Guest, snatches: [Snatch]) -> Mind {
   }
 
   // This comes last, since later words may clear up one scrap and leave an earlier one.
-  mind.last_scrap =
-    snatches.last_where(snatch => not is_whole(snatch) and not mind.has_view_on(snatch.remark))
+  mind.last_scrap = snatches.last_where(
+    snatch => not has_all_of(snatches, snatch.remark) and not mind.has_view_on(snatch.remark)
+  )
   mind
+}
+
+fn has_all_of(snatches: [Snatch], remark: Remark) -> Bool {
+  snatches.any(snatch => snatch.remark == remark and is_whole(snatch))
 }
 
 pub fn is_whole(snatch: Snatch) -> Bool {
