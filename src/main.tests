@@ -142,6 +142,13 @@ test "nobody asks for the rest of a secret that they overheard in full" with sce
   })
 }
 
+test "the Captain can miss a step at each of two denials" with scenarios {
+  with_game(() => {
+    printed = evening(:haste, "wait 8\ndeny\ndeny\nquit\n")
+    expect printed.count("Ashby catches it all, and misses a step without appearing to mind.") == 2
+  })
+}
+
 // Types the actions and dances to the end. All that's printed after the opening has to be what the
 // model expects.
 fn expect_as_modelled(dance: Dance, actions: [Action]) {
