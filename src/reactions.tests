@@ -1,4 +1,4 @@
-import ./helpers { mind, snatch }
+import ./helpers { hearings, mind, snatch }
 import ./remarks { Remark }
 
 fn gesture(guest: Guest, turn: Int, remark: Remark) -> Text? {
@@ -30,5 +30,17 @@ test "only the guest who has your hand as a sentence ends can touch you" {
   for listener in [mind(guest, []), mind(guest, [(:deny, "MM"), (:explain, "MMM")])] {
     done = gesture_on(listener, snatch(guest, remark, pieces))
     expect done.count("your ") == done.count("your partner")
+  }
+}
+
+// Any remark can be made again, and guests don't notice a repeat.
+test "no gesture says that it has never been made before, or never will be again" {
+  (guest, remark) = (each(Guest.all), each(Remark.all))
+  only_once = ["first", "last", "once", "never", "ever", "life", "unprecedented"]
+  for pieces in hearings(remark) {
+    for listener in [mind(guest, []), mind(guest, [(:deny, "MM"), (:explain, "MMM")])] {
+      done = gesture_on(listener, snatch(guest, remark, pieces))
+      expect done.replace(",", "").words().filter(word => only_once.has(word)) == []
+    }
   }
 }
