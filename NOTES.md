@@ -10,8 +10,6 @@ SPEC.md is a short brief, so these were decided here. The owner may want them ot
 - **Does a declaration that the Captain doubts undo a rebuff?** It does, as his latest word from the
   player. So he may sail mistaken, where he would have sailed rebuffed. The rebuff could stand until
   he believes her.
-- **Should guests notice a repeat?** They make the same gesture again, so the Captain can miss a
-  step "for the first time in his life" twice. They could have a gesture for old news.
 
 ## Rules that must always hold
 1. Every figure leaves exactly one dancer in each place. Nobody is lost or doubled.
@@ -28,6 +26,7 @@ SPEC.md is a short brief, so these were decided here. The owner may want them ot
 - Guests respond when a sentence ends, with a gesture, and only the one who then has the player's
   hand may touch her. Their murmured replies are for the player alone, come when a turn is shown or
   waited through, and aren't repeated until they change.
+- Guests don't notice a repeat, so every gesture has to read true when it's made again.
 - Pieces from separate sentences are never joined together.
 - A personal remark belongs to whoever has the player's hand at the words that matter: the last
   piece of `love` and `beg`, and the first of `praise` and `secret`.

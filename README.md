@@ -71,6 +71,7 @@ These are tried in every case:
 - What each way of catching each remark means to each guest, and how it's quoted.
 - No letter wonders at a remark that's caught once whole and once in part, in either order.
 - No gesture touches you, unless that guest has your hand as the sentence ends.
+- No gesture has a word such as "first" or "never", which a repeat would make untrue.
 - The epilogue's words for each ending.
 - Each dance can reach the happiest ending, and silence doesn't. The solutions are in
   src/outcome.tests and test/run.sh, so don't look there before you play.

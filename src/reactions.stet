@@ -54,7 +54,7 @@ table gesture_at_scrap(guest: Guest) -> Str {
 // A guest may touch the player only over a notion that needs the last piece to be said to them.
 table gesture_at(guest: Guest, notion: Notion) -> Str {
   :ashby | :engaged                                  => "goes white, and dances on with dreadful correctness"
-  :ashby | :free                                     => "misses a step for the first time in his life"
+  :ashby | :free                                     => "misses a step without appearing to mind"
   :ashby | :her_letter                               => "fixes his eyes on the far wall"
   :ashby | :bells_letter                             => "looks at Miss Bell, and at Mr. Dacre, and slowly reddens"
   :ashby | :loved                                    => "forgets to let go of your hand"
