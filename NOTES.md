@@ -1,15 +1,7 @@
 # Notes
 
 ## Open questions
-SPEC.md is a short brief, so these were decided here. The owner may want them otherwise.
-
-- **What if the dance ends in the middle of a sentence?** Nobody arrives next, so the rest is never
-  said, and people make what they can of the beginning.
-- **May dancers pass on what they heard?** Not during the dance, and not before they write. Each
-  letter rests on its writer's own ears, though it may announce that its writer means to tell.
-- **Does a declaration that the Captain doubts undo a rebuff?** It does, as his latest word from the
-  player. So he may sail mistaken, where he would have sailed rebuffed. The rebuff could stand until
-  he believes her.
+None.
 
 ## Rules that must always hold
 1. Every figure leaves exactly one dancer in each place. Nobody is lost or doubled.
@@ -28,6 +20,10 @@ SPEC.md is a short brief, so these were decided here. The owner may want them ot
   waited through, and aren't repeated until they change.
 - Guests don't notice a repeat, so every gesture has to read true when it's made again.
 - Pieces from separate sentences are never joined together.
+- A sentence that's cut off by the end of the dance stays unfinished, and people make what they can
+  of the beginning.
+- Nobody passes on what they heard before the letters are written, though a letter may announce that
+  its writer means to tell.
 - A personal remark belongs to whoever has the player's hand at the words that matter: the last
   piece of `love` and `beg`, and the first of `praise` and `secret`.
 - On each subject, a guest believes the latest words that made sense, but Miss Bell's secret can't
@@ -39,6 +35,7 @@ SPEC.md is a short brief, so these were decided here. The owner may want them ot
 - The Captain believes a declaration only if he already has the denial and the explanation. If the
   last thing that he took to heart was a rebuff, he leaves. Otherwise he stays a week if he was
   begged to, or if he was told too early that he's loved and has since learned the truth.
+- A declaration that the Captain doubts still undoes an earlier rebuff.
 - Lady Crewe is willing if she thinks well of Mr. Dacre and isn't insulted, or if she fears for her
   own secret. If she learns Miss Bell's and is unwilling, she sends her to Caithness. Once she
   knows, Mrs. Fitch's news changes nothing.

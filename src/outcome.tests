@@ -66,6 +66,11 @@ test "the Captain goes by your last word" {
     == :proposes
 }
 
+test "a declaration that the Captain doubts still undoes a rebuff" {
+  rebuff = each((Remark.love, "Mo"), (:love, "M-"), (:love, "-M"), (:beg, "-M"))
+  expect suit(mind(:ashby, [rebuff, (:love, "MM")])) == :misunderstands
+}
+
 test "an aunt who knows must be persuaded and not slighted, or else frightened" {
   gossip = mind(:fitch, [])
   expect romance(mind(:crewe, [(:explain, "MMM")]), gossip) == :forbidden
