@@ -13,6 +13,7 @@ None.
 7. Miss Bell marries just when her aunt is willing and learns the secret, whether from me or from
    Mrs. Fitch.
 8. No letter wonders at a scrap of a sentence that its writer heard in full.
+9. The two lovers apart, nobody's letter betrays Miss Bell's secret unless they caught her name.
 
 ## Other rules
 - Guests respond when a sentence ends, with a gesture, and only the one who then has the player's

@@ -81,6 +81,8 @@ These are tried on examples or on generated games:
   who hears from the printed card. It plays each remark at each turn of each dance, and longer
   games.
 - A guest goes by the latest words on each subject, and wonders at the latest scrap.
+- The two lovers apart, a letter alludes to Miss Bell's secret just when its writer caught her name
+  with more of the explanation. This goes by a list of the words that the guests use of her.
 - The murmurs and the letters say what their speakers concluded, and the epilogue bears the letters
   out.
 - Reading commands, and the exit codes.

@@ -32,6 +32,17 @@ pub fn mind(owner: Guest, caught: [(Remark, Str)]) -> Mind {
   Mind.of(owner, caught.map(((remark, pieces)) => snatch(owner, remark, pieces)))
 }
 
+// Dances until the choices or the turns run out. A choice of none stands for a turn of silence.
+pub fn play_choices(dance: Dance, choices: [Remark?]) -> Ball {
+  var ball = Ball.new(dance)
+  for choice in choices {
+    if ball.is_over() { break }
+    if choice is some(remark) { _ = ball.say(remark) } else { _ = ball.wait() }
+  }
+
+  ball
+}
+
 // Plays a whole dance, beginning each remark at its turn, and otherwise keeping silent.
 pub fn play(dance: Dance, plan: [(Int, Remark)]) -> Ball {
   var ball = Ball.new(dance)

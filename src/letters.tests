@@ -1,8 +1,9 @@
 import ./ball { Ball }
 import ./dances { Dance }
 import ./hearing { hears }
-import ./helpers { hearings, mind }
-import ./remarks { Remark }
+import ./helpers { hearings, mind, play_choices, snatch }
+import ./reading { unwrapped }
+import ./remarks { Remark, Snatch }
 
 test "a letter quotes just what its writer caught" {
   expect letter(mind(:gore, [(:deny, "-M"), (:explain, "M--")])) == [
@@ -106,4 +107,43 @@ test "no letter wonders at a remark that its writer caught whole, earlier or lat
       }
     }
   }
+}
+
+const outsiders = Guest.all.filter(guest => guest is not :bell | :dacre)
+
+// The ways in which the guests speak of Miss Bell, her aunt or her secret.
+const allusions = ["bell", "lucy", "niece", "mouse", "aunt", "ladyship", "her secret", "caithness"]
+
+// The name alone is a scrap. It can be quoted, but it tells the writer nothing.
+fn expect_discretion(writer: Guest, caught: [Snatch]) {
+  named = caught.filter(heard => heard.remark == :explain and heard.has(2))
+  words = unwrapped(letter(Mind.of(writer, caught)))
+  if named.is_empty() { expect not words.contains("Miss Bell") }
+
+  unquoted = words.split_text("”").map(passage => passage.cut_text("“").0).join("")
+
+  // Lady Crewe says this when she knows nothing.
+  own_words = unquoted.replace("My niece is off her food.", "").lower_ascii()
+  expect allusions.any(allusion => own_words.contains(allusion))
+    == named.any(heard => heard.has(0) or heard.has(1))
+}
+
+test "a letter betrays Miss Bell just when its writer caught her name in the explanation" {
+  (writer, remark) = (each(outsiders), each(Remark.all))
+  expect_discretion(writer, [])
+  for pieces in hearings(remark) {
+    heard = snatch(writer, remark, pieces)
+    expect_discretion(writer, [heard])
+    for explained in ["o--", "-o-", "--o", "oo-", "o-o", "-oo", "ooo"] {
+      expect_discretion(writer, [snatch(writer, :explain, explained), heard])
+    }
+  }
+}
+
+test "after any evening, only those who caught Miss Bell's name betray her" (
+  dance: Dance,
+  choices: List<Remark?>,
+) {
+  ball = play_choices(dance, choices)
+  for writer in outsiders { expect_discretion(writer, ball.snatches(writer)) }
 }

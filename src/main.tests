@@ -149,6 +149,16 @@ test "the Captain can miss a step at each of two denials" with scenarios {
   })
 }
 
+test "an aunt who missed the name takes the love letter for yours" with scenarios {
+  with_game(() => {
+    printed = evening(:aunt, "explain\nwait all\n")
+    expect printed.contains(
+      "“The love letter that I gave Mr. Dacre …” In my day a young lady received such things, and "
+        + "burned them. My niece is off her food."
+    )
+  })
+}
+
 // Types the actions and dances to the end. All that's printed after the opening has to be what the
 // model expects.
 fn expect_as_modelled(dance: Dance, actions: [Action]) {

@@ -1,4 +1,4 @@
-import ./helpers { mind, snatch }
+import ./helpers { mind, play_choices, snatch }
 import ./outcome { is_put_off, romance, suit }
 import ./reading { unwrapped }
 import ./remarks { Remark, Snatch }
@@ -122,17 +122,11 @@ test "the epilogue bears out the curate's letter" {
   expect words.contains("Mr. Eames proposes") == his.contains("I shall call at eleven")
 }
 
-// In a list of choices, none stands for a turn of silence.
 test "after any evening, each thing that the epilogue tells is what the post foretold" (
   dance: Dance,
   choices: List<Remark?>,
 ) {
-  var ball = Ball.new(dance)
-  for choice in choices {
-    if ball.is_over() { break }
-    if choice is some(remark) { _ = ball.say(remark) } else { _ = ball.wait() }
-  }
-
+  ball = play_choices(dance, choices)
   post = unwrapped(Guest.all.flat_map(writer => open_letter(ball, writer).lines))
   is_secret = post.contains("off her food") and not post.contains("such a thing to tell her")
   is_betrayed = post.contains("off her food") and not is_secret
