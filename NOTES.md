@@ -14,6 +14,7 @@ None.
    Mrs. Fitch.
 8. No letter wonders at a scrap of a sentence that its writer heard in full.
 9. The two lovers apart, nobody's letter betrays Miss Bell's secret unless they caught her name.
+10. Each gesture and letter answers to the words that the guest caught, and to no others.
 
 ## Other rules
 - Guests respond when a sentence ends, with a gesture, and only the one who then has the player's

@@ -32,6 +32,18 @@ pub fn mind(owner: Guest, caught: [(Remark, Str)]) -> Mind {
   Mind.of(owner, caught.map(((remark, pieces)) => snatch(owner, remark, pieces)))
 }
 
+// What a guest may have caught already. The second changes how a declaration or a partial
+// explanation is taken.
+pub const histories: List<List<(Remark, Str)>> = [[], [(:deny, "MM"), (:explain, "MMM")]]
+
+// Compares lines with a guest's rows in a file in golden/, in any order.
+pub fn differences(guest: Guest, lines: [Text], file: [u8]) -> List<Text> {
+  rows = file.utf8_lossy()
+  approved = rows.lines().filter_map(row => row.strip_prefix("{guest.surname}, "))
+  lines.filter(line => not approved.has(line)).map(line => "not approved: {line}")
+    + approved.filter(row => not lines.has(row)).map(row => "never seen: {row}")
+}
+
 // Dances until the choices or the turns run out. A choice of none stands for a turn of silence.
 pub fn play_choices(dance: Dance, choices: [Remark?]) -> Ball {
   var ball = Ball.new(dance)

@@ -1,7 +1,7 @@
 import ./ball { Ball }
 import ./dances { Dance }
 import ./hearing { hears }
-import ./helpers { hearings, mind, play_choices, snatch }
+import ./helpers { differences, hearings, histories, mind, play_choices, snatch }
 import ./reading { unwrapped }
 import ./remarks { Remark, Snatch }
 
@@ -146,4 +146,38 @@ test "after any evening, only those who caught Miss Bell's name betray her" (
 ) {
   ball = play_choices(dance, choices)
   for writer in outsiders { expect_discretion(writer, ball.snatches(writer)) }
+}
+
+// Checks each quotation, and puts in its place a label for what the paragraph should answer to.
+fn labelled_letter(writer: Mind) -> List<Text> {
+  var parts: List<(Str, Text)> = [("greeting", "")]
+  for belief in writer.beliefs { parts.push((belief.notion.name, belief.snatch.quoted())) }
+  if writer.last_scrap is some(scrap) { parts.push(("scrap", scrap.quoted())) }
+  if parts.size == 1 { parts.push(("silence", "")) }
+  parts += [("closing", ""), ("signature", "")]
+  paragraphs = letter(writer)
+  expect paragraphs.size == parts.size
+  List.filled_by(parts.size, at => {
+    (label, quotation) = parts[at]
+    expect paragraphs[at].starts_with(quotation)
+    unwrapped(["{label}:", paragraphs[at].trim_prefix(quotation)])
+  })
+}
+
+const approved_letters: [u8] = embed "golden/letters.txt"
+
+test "however a remark is caught, the letter has the approved words for what was concluded" {
+  writer = each(Guest.all)
+  var lines = List<Text>()
+  for earlier in histories {
+    for remark in Remark.all {
+      for pieces in hearings(remark) {
+        for line in labelled_letter(mind(writer, earlier + [(remark, pieces)])) {
+          lines.push_unique(line)
+        }
+      }
+    }
+  }
+
+  expect differences(writer, lines, approved_letters) == []
 }

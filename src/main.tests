@@ -159,6 +159,15 @@ test "an aunt who missed the name takes the love letter for yours" with scenario
   })
 }
 
+test "a Captain who caught only the end of the declaration writes as one spurned" with scenarios {
+  with_game(() => {
+    printed = evening(:haste, "wait\nlove\nwait all\n")
+    expect printed.contains(
+      "“… anyone but you.” That is clear enough for any sailor. You have told"
+    )
+  })
+}
+
 // Types the actions and dances to the end. All that's printed after the opening has to be what the
 // model expects.
 fn expect_as_modelled(dance: Dance, actions: [Action]) {
