@@ -69,8 +69,8 @@ These are tried in every case:
 - The printed floor and card at each turn of each dance, read back and compared with the call, with
   each other and with the rules of hearing.
 - What each way of catching each remark means to each guest, and how it's quoted.
-- For each way of catching each remark, each guest's letter has the words that
-  src/golden/letters.txt gives for what they concluded. That those words fit was judged by reading.
+- For each way of catching each remark, each guest's gesture and letter have the words that
+  src/golden/ gives for what they concluded. That those words fit was judged by reading.
 - No letter wonders at a remark that's caught once whole and once in part, in either order.
 - No gesture touches you, unless that guest has your hand as the sentence ends.
 - No gesture has a word such as "first" or "never", which a repeat would make untrue.
@@ -89,5 +89,4 @@ These are tried on examples or on generated games:
   out.
 - Reading commands, and the exit codes.
 
-Only a few of the gestures are checked for their wording. Indexes and sums that aren't proved safe
-are checked as the game runs.
+Indexes and sums that aren't proved safe are checked as the game runs.

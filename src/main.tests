@@ -168,6 +168,13 @@ test "a Captain who caught only the end of the declaration writes as one spurned
   })
 }
 
+test "an aunt who is won over shows it on the floor" with scenarios {
+  with_game(() => {
+    printed = evening(:magpie, "vouch\nwait 8\nexplain\nwait all\n")
+    expect printed.contains("Lady Crewe catches it all, and examines Mr. Dacre afresh")
+  })
+}
+
 // Types the actions and dances to the end. All that's printed after the opening has to be what the
 // model expects.
 fn expect_as_modelled(dance: Dance, actions: [Action]) {

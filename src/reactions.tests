@@ -1,4 +1,4 @@
-import ./helpers { hearings, mind, snatch }
+import ./helpers { differences, hearings, histories, mind, snatch }
 import ./remarks { Remark }
 
 fn gesture(guest: Guest, turn: Int, remark: Remark) -> Text? {
@@ -38,9 +38,39 @@ test "no gesture says that it has never been made before, or never will be again
   (guest, remark) = (each(Guest.all), each(Remark.all))
   only_once = ["first", "last", "once", "never", "ever", "life", "unprecedented"]
   for pieces in hearings(remark) {
-    for listener in [mind(guest, []), mind(guest, [(:deny, "MM"), (:explain, "MMM")])] {
-      done = gesture_on(listener, snatch(guest, remark, pieces))
+    for earlier in histories {
+      done = gesture_on(mind(guest, earlier), snatch(guest, remark, pieces))
       expect done.replace(",", "").words().filter(word => only_once.has(word)) == []
     }
   }
+}
+
+const approved_gestures: [u8] = embed "golden/gestures.txt"
+
+test "however a remark is caught, the gesture is the approved one for what was concluded" {
+  guest = each(Guest.all)
+  var lines = List<Text>()
+  for earlier in histories {
+    listener = mind(guest, earlier)
+    for remark in Remark.all {
+      for pieces in hearings(remark) {
+        caught = snatch(guest, remark, pieces)
+        label = match listener.sense_of(caught) {
+          some(notion) => notion.name
+          none if pieces.has('-') or pieces.size < remark.pieces.size => "scrap"
+          none => "meant for another"
+        }
+
+        lines.push_unique("{label}: {gesture_on(listener, caught)}")
+      }
+    }
+  }
+
+  expect differences(guest, lines, approved_gestures) == []
+}
+
+test "one who knows whose letter it was doesn't take it for yours again" {
+  guest = each(Guest.all)
+  expect gesture_on(mind(guest, [(:explain, "ooo")]), snatch(guest, :explain, "oo-"))
+    == gesture_on(mind(guest, []), snatch(guest, :explain, "ooo"))
 }
