@@ -1,7 +1,11 @@
 # Notes
 
 ## Open questions
-None.
+- **Should the Captain wait for the rest of a sentence that he has already heard whole?** In Haste
+  to the Wedding, after `wait 2`, `love` and `love`, he catches all of the first and only "I could
+  never love" of the second. He takes that as her meaning, so it's a belief and not a scrap, and
+  rule 8 leaves it alone. But his comment, "I waited for the rest, but there seems to have been no
+  more", can read as wondering. It could be reworded.
 
 ## Rules that must always hold
 1. Every figure leaves exactly one dancer in each place. Nobody is lost or doubled.

@@ -59,8 +59,8 @@ To see the accident above, type `wait` and then `deny`. Not every broken sentenc
   and after both, a declaration that ended while he had your hand. Miss Bell marries just when her
   aunt is willing and learns the secret, from you or from Mrs. Fitch. She comes to no harm unless
   one of those two caught her name, and nobody who has learned her secret forgets it. What the other
-  fragments are taken to mean, when Mr. Dacre stops sending his letters by you, and the words that
-  tell each ending, are only tested.
+  fragments are taken to mean, when Mr. Dacre stops sending his letters by you, which verdict is
+  given, and the words that tell each ending, are only tested.
 
 Wrapping the text and printing it are only tested.
 
