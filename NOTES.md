@@ -1,11 +1,7 @@
 # Notes
 
 ## Open questions
-- **Should the Captain wait for the rest of a sentence that he has already heard whole?** In Haste
-  to the Wedding, after `wait 2`, `love` and `love`, he catches all of the first and only "I could
-  never love" of the second. He takes that as her meaning, so it's a belief and not a scrap, and
-  rule 8 leaves it alone. But his comment, "I waited for the rest, but there seems to have been no
-  more", can read as wondering. It could be reworded.
+None.
 
 ## Rules that must always hold
 1. Every figure leaves exactly one dancer in each place. Nobody is lost or doubled.
@@ -19,6 +15,10 @@
 8. No letter wonders at a scrap of a sentence that its writer heard in full.
 9. The two lovers apart, nobody's letter betrays Miss Bell's secret unless they caught her name.
 10. Each gesture and letter answers to the words that the guest caught, and to no others.
+11. After going back, the evening goes on exactly as if I had never typed what was taken back. No
+    gesture, murmur, letter or verdict shows a trace of it.
+12. A hint never lies. Following `hint more` ends in a perfect figure, and no play can earn what a
+    hint has put out of reach.
 
 ## Other rules
 - Guests respond when a sentence ends, with a gesture, and only the one who then has the player's
@@ -54,7 +54,24 @@
 - While Miss Bell's secret is safe, the player goes on carrying the letters, unless Mr. Dacre
   believes that she is engaged to him or loves him. That doesn't change the epilogue's verdict.
 - A `wait` for more turns than are left is refused. An empty line shows the turn again.
-- Any line opens the next letter, except `quit`, which leaves the rest and the epilogue unread.
-- If the input ends during the dance, that's quitting. If it ends afterward, the remaining letters
-  are printed without a pause. Every ending exits with 0, and a wrong option or unreadable input
-  with 2.
+- `back` takes back the latest remark or wait that still stands, however many turns it took.
+  `back to 7` returns to the start of turn 7, or to the start of a sentence that was still running
+  then. What's left of a wait that it cuts short counts as one wait. The turn reached is shown as on
+  arriving there, with any murmur.
+- `undo` stands only for a plain `back`, so `undo to 7` isn't understood. The number in `back to` is
+  read like the one in `wait`, so one that's too large for 64 bits isn't understood either.
+- A hint considers every way of finishing the dance, and takes no turn, changes nothing and comes
+  within a second. It gives the fewest remarks that would earn "A perfect figure". If none would, it
+  gives the latest turn that the player can go back to and still earn it, and says whether the
+  Captain can still be won, or else when he last could.
+- `hint more` adds the next remark of a way with the fewest. Ties go to the earliest turn, and then
+  to the lowest-numbered remark.
+- Going back and hints also work at each letter's prompt, where the whole dance counts as danced.
+  After a hint or a refusal, the same prompt comes again. Going back resumes the dance, and its
+  letters later start from the first. `quit` leaves the rest and the epilogue unread, and any other
+  line, even a mistyped `back`, opens the letter.
+- After the epilogue, "Another way?" is asked until the player goes back or quits, or the input
+  ends. Hints work there too, and any other line, even `help`, just brings the question again.
+- If the input ends during the dance, that's quitting. If it ends at a letter's prompt, the
+  remaining letters are printed without a pause, and "Another way?" isn't asked. Every ending exits
+  with 0, and a wrong option or unreadable input with 2.
