@@ -23,7 +23,7 @@ table captain(notion: Notion) -> Str {
   :loved           => "I went over those words until the candle was out, and then in the dark."
   :trifled_with    => "When you said it I believed you another man's, and dared not listen."
   :loves_another   => "I would have given my commission to hear that. It was not my hand you held."
-  :loves_nobody    => "I waited for the rest, but there seems to have been no more."
+  :loves_nobody    => "Then I was wrong to hope."
   :spurned         => "That is clear enough for any sailor."
   :asked_to_stay   => "As to forgetting, I have tried since Tuesday, and have no talent for it."
   :dismissed       => "The first is easily done. I cannot answer for the second."

@@ -168,6 +168,14 @@ test "a Captain who caught only the end of the declaration writes as one spurned
   })
 }
 
+test "a Captain who has heard the declaration whole doesn't wait for the rest of it"
+    with scenarios {
+  with_game(() => {
+    printed = evening(:haste, "wait 2\nlove\nlove\nwait all\n")
+    expect printed.contains("“I could never love …” Then I was wrong to hope. You have told")
+  })
+}
+
 test "an aunt who is won over shows it on the floor" with scenarios {
   with_game(() => {
     printed = evening(:magpie, "vouch\nwait 8\nexplain\nwait all\n")

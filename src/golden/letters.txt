@@ -151,7 +151,7 @@ Ashby, bells_letter: So you were only the packet boat, and I fired on you. Her s
 Ashby, loved: I went over those words until the candle was out, and then in the dark.
 Ashby, trifled_with: When you said it I believed you another man's, and dared not listen.
 Ashby, loves_another: I would have given my commission to hear that. It was not my hand you held.
-Ashby, loves_nobody: I waited for the rest, but there seems to have been no more.
+Ashby, loves_nobody: Then I was wrong to hope.
 Ashby, spurned: That is clear enough for any sailor.
 Ashby, asked_to_stay: As to forgetting, I have tried since Tuesday, and have no talent for it.
 Ashby, dismissed: The first is easily done. I cannot answer for the second.
