@@ -8,6 +8,8 @@ pub type Command =
   | rehearse(Remark)
   | wait(Turns)
   | wait_to_end
+  | back
+  | back_to(Turns)
   | look
   | card
   | remarks
@@ -32,6 +34,8 @@ pub fn parse(line: Str) -> Command? {
     ["wait" | "w"] => :wait(1)
     ["wait" | "w", "all"] => :wait_to_end
     ["wait" | "w", count] => :wait(try Turns.of(try count.to_int()))
+    ["back" | "undo"] => :back
+    ["back", "to", turn] => :back_to(try Turns.of(try turn.to_int()))
     ["try" | "t", remark] => :rehearse(try parse_remark(remark))
     ["say", remark] | [remark] => :say(try parse_remark(remark))
     else => none
@@ -42,6 +46,9 @@ expect parse(each("3", "love", "say 3", "  Say  LOVE ")) == :say(:love)
 expect parse(each("try 7", "t secret")) == :rehearse(:secret)
 expect parse(each("w", "wait", "wait 1")) == :wait(1)
 expect parse("w all") == :wait_to_end
+expect parse(each("back", "undo")) == :back
+expect parse(" Back  to 7") == :back_to(7)
 expect parse("") == :look
 expect parse(each("0", "8", "-9223372036854775808", "say", "try", "love him", "héllo")) is none
 expect parse(each("wait 0", "wait -1", "wait x", "wait 99999999999999999999")) is none
+expect parse(each("back 7", "back to", "back to 0", "back to -1", "undo to 7", "b")) is none

@@ -14,7 +14,17 @@ import ./remarks { Remark, Snatch }
 
 pub type ShortWait = Int where 1 <= it <= 4
 
-pub type Action = say(Remark) | rehearse(Remark) | wait(ShortWait) | wait_to_end | look | mistype
+pub type Turn = Int where 1 <= it <= 25
+
+pub type Action =
+  | say(Remark)
+  | rehearse(Remark)
+  | wait(ShortWait)
+  | wait_to_end
+  | back
+  | back_to(Turn)
+  | look
+  | mistype
 
 pub fn Action.typed(self) -> Text {
   match self {
@@ -22,6 +32,8 @@ pub fn Action.typed(self) -> Text {
     :rehearse(remark) => "try {remark.name}"
     :wait(turns) => "wait {turns}"
     :wait_to_end => "wait all"
+    :back => "back"
+    :back_to(turn) => "back to {turn}"
     :look => ""
     :mistype => "wiat"
   }
@@ -29,16 +41,22 @@ pub fn Action.typed(self) -> Text {
 
 const silent_turns = Dance.all.map(dance => printed_turns(dance))
 
+// How things stood on arriving at a turn, before its murmur.
+data Arrival { turns_danced: Int, caught: List<(Guest, Snatch)>, last_murmurs: Map<Guest, Text> }
+
 pub type Model {
   dance: Dance,
   card: List<CardRow>,
   turns_danced: Int = 0,
   caught: List<(Guest, Snatch)> = [],
   last_murmurs: Map<Guest, Text> = Map(),
+  arrivals: List<Arrival> = [],  // One for each turn so far that no sentence ran into.
+  beginnings: List<Int> = [],    // The turn at which each remark or wait that still stands began.
 }
 
 pub fn Model.new(dance: Dance) -> Model {
   var model = Model { dance, card: silent_turns[Int(dance)].map(lines => read_card(lines)[0]) }
+  model.arrive()
   _ = model.turn()
   model
 }
@@ -53,6 +71,10 @@ pub fn Model.reply(edit self, action: Action) -> List<Text> {
     :wait(turns) if turns <= left => @wait(turns)
     :wait(_) => ["The dance has only {left} {if left == 1 { "turn" } else { "turns" }} left."]
     :wait_to_end => @wait(left)
+    :back if @beginnings.last() is some(turn) => @go_back(turn)
+    :back => ["There is nothing to take back."]
+    :back_to(turn) if turn <= @turns_danced => @go_back(turn)
+    :back_to(turn) => ["You have not danced turn {turn}."]
     :look => @turn()
     :mistype => ["That is not a step that you know. Type help for those that you do."]
   }
@@ -114,6 +136,7 @@ fn Model.rehearse(self, remark: Remark) -> List<Text> {
 fn Model.say(edit self, remark: Remark) -> List<Text> {
   rows = @rows_for(remark)
   var lines = pieces(remark, rows)
+  @beginnings.push(@turns_danced + 1)
   for guest in hearers(rows) {
     said_to = rows.map(row => if row.is_heard_by(guest) { some(row.partner) } else { none })
     snatch = Snatch { remark, said_to }
@@ -124,17 +147,39 @@ fn Model.say(edit self, remark: Remark) -> List<Text> {
   }
 
   @turns_danced += rows.size
+  @arrive()
   lines + @turn()
 }
 
 fn Model.wait(edit self, turns: Int) -> List<Text> {
   var lines = List<Text>()
+  @beginnings.push(@turns_danced + 1)
   for _ in 0..turns {
     lines.push("You dance with {@card[@turns_danced].partner.title}, and say nothing.")
     lines += @murmur()
     @turns_danced += 1
+    @arrive()
   }
 
+  lines + @turn()
+}
+
+fn Model.arrive(edit self) {
+  @arrivals.push(Arrival {
+    turns_danced: @turns_danced,
+    caught: @caught,
+    last_murmurs: @last_murmurs,
+  })
+}
+
+fn Model.go_back(edit self, turn: Int) -> List<Text> {
+  @arrivals.retain(arrival => arrival.turns_danced < turn)
+  reached = @arrivals[@arrivals.size - 1]
+  @turns_danced = reached.turns_danced
+  @caught = reached.caught
+  @last_murmurs = reached.last_murmurs
+  @beginnings.retain(began => began <= reached.turns_danced)
+  lines: List<Text> = ["You think better of it, and are back at turn {@turns_danced + 1}."]
   lines + @turn()
 }
 

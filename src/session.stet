@@ -5,6 +5,7 @@ import ./cast { Guest }
 import ./commands { Command, Turns }
 import ./dances { Dance }
 import ./minds { Mind, is_whole }
+import ./moves { Move, made_before }
 import ./page { Page }
 import ./reactions { Reaction, reaction }
 import ./remarks { Remark, caught_by }
@@ -16,6 +17,7 @@ const preview_turns = 6
 pub type Session {
   pub readonly ball: Ball,
   dance: Dance,
+  moves: List<Move> = [],                 // Those that haven't been taken back.
   last_asides: Map<Guest, Text> = Map(),  // Kept so that guests don't repeat themselves.
 }
   // What has been danced and what's still previewed always make up the dance that was chosen.
@@ -36,20 +38,22 @@ pub fn Session.begin(edit self) -> Page {
 pub fn Session.answer(edit self, command: Command?) -> Page {
   require not @ball.is_over()
 
-  // Only speaking and waiting move the dance on.
-  claim command is some(:say(_) | :wait(_) | :wait_to_end) or @ball == old @ball
+  // Only speaking, waiting and going back move the dance.
+  spec goes_back = command is some(:back | :back_to(_))
+  claim command is some(:say(_) | :wait(_) | :wait_to_end) or goes_back or @ball == old @ball
 
-  // They take just their own turns, and a wait that's refused takes none.
+  // Speaking and waiting take just their own turns, and a wait that's refused takes none.
   spec left = (old @ball).upcoming.size
-  claim @ball.upcoming.size == match command {
-    some(:say(remark)) => max(left - remark.pieces.size, 0)
-    some(:wait(turns)) if turns <= left => left - turns
-    some(:wait_to_end) => 0
-    else => left
-  }
+  claim goes_back
+    or @ball.upcoming.size == match command {
+      some(:say(remark)) => max(left - remark.pieces.size, 0)
+      some(:wait(turns)) if turns <= left => left - turns
+      some(:wait_to_end) => 0
+      else => left
+    }
 
   // A guest gains just what they catch of a remark, and nothing from any other command.
-  claim every guest: Guest {
+  claim goes_back or every guest: Guest {
     if command is some(:say(remark))
         and caught_by(guest, remark, (old @ball).upcoming.first_items(remark.pieces.size))
           is some(snatch) {
@@ -61,9 +65,15 @@ pub fn Session.answer(edit self, command: Command?) -> Page {
 
   var page = Page.new()
   match command {
-    some(:say(remark)) => @say(edit page, remark)
-    some(:wait(turns)) => @wait(edit page, turns)
-    some(:wait_to_end) => @wait(edit page, @ball.upcoming.size)
+    some(:say(remark)) => @go_on(edit page, :say(remark))
+    some(:wait(turns)) if turns <= @ball.upcoming.size => @go_on(edit page, :wait(turns))
+    some(:wait(_)) =>
+      page.paragraph("The dance has only {@ball.upcoming.size.with_noun("turn", "turns")} left.")
+    some(:wait_to_end) => @go_on(edit page, :wait(@ball.upcoming.size))
+    some(:back) if @moves.is_empty() => page.paragraph("There is nothing to take back.")
+    some(:back) => @go_back(edit page, copy @moves[..@moves.size - 1])
+    some(:back_to(turn)) if turn < @ball.turn() => @go_back(edit page, made_before(@moves, turn))
+    some(:back_to(turn)) => page.paragraph("You have not danced turn {turn}.")
     some(:rehearse(remark)) => screen.draw_rehearsal(edit page, @ball.rehearse(remark))
     some(:look) => @show_turn(edit page)
     some(:card) => screen.draw_card(edit page, @ball, @ball.upcoming.size)
@@ -89,6 +99,33 @@ pub fn prompt() -> Page {
   page
 }
 
+fn Session.go_on(edit self, edit page: Page, move: Move) {
+  @make(edit page, move)
+  @show_turn(edit page)
+}
+
+// Dances the evening afresh with just the moves that are kept, so the rest can leave no trace.
+fn Session.go_back(edit self, edit page: Page, kept: [Move]) {
+  var afresh = Session.new(@dance), unseen = Page.new()
+  for move in kept {
+    afresh.show_turn(edit unseen)  // A guest who murmured here won't say the same again.
+    afresh.make(edit unseen, move)
+  }
+
+  self = afresh
+  page.paragraph("You think better of it, and are back at turn {@ball.turn()}.")
+  @show_turn(edit page)
+}
+
+fn Session.make(edit self, edit page: Page, move: Move) {
+  match move {
+    :say(remark) => @say(edit page, remark)
+    :wait(turns) => @wait(edit page, turns)
+  }
+
+  @moves.push(move)
+}
+
 fn Session.say(edit self, edit page: Page, remark: Remark) {
   // Each line with a star is the response of a guest who heard some of this remark.
   claim before Page.prose(_, text, lead) {
@@ -107,8 +144,6 @@ fn Session.say(edit self, edit page: Page, remark: Remark) {
   for seen in Guest.all.filter_map(guest => reaction(before, utterance, guest)) {
     page.prose(response(seen), "  * ")
   }
-
-  @show_turn(edit page)
 }
 
 fn response(seen: Reaction) -> Text {
@@ -124,12 +159,9 @@ fn response(seen: Reaction) -> Text {
 }
 
 fn Session.wait(edit self, edit page: Page, turns: Turns) {
-  left = @ball.upcoming.size
-  if turns > left {
-    page.paragraph("The dance has only {left.with_noun("turn", "turns")} left.")
-    return
-  }
+  require turns <= @ball.upcoming.size
 
+  spec left = @ball.upcoming.size
   page.gap()
   for done in 0..turns {
     invariant @ball.upcoming.size == left - done
@@ -138,8 +170,6 @@ fn Session.wait(edit self, edit page: Page, turns: Turns) {
     page.line("You dance with {partner.title}, and say nothing.")
     @let_speak(edit page, partner)
   }
-
-  @show_turn(edit page)
 }
 
 fn Session.show_turn(edit self, edit page: Page) {

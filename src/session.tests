@@ -29,6 +29,11 @@ test "only speaking and waiting take time, and no line is too wide" (
     turn = evening.ball.turn()
     left = evening.ball.upcoming.size
     expect evening.answer(command).lines.all(line => line.char_count() <= 80)
+    if command is some(:back | :back_to(_)) {
+      expect evening.ball.turn() <= turn
+      continue
+    }
+
     expect evening.ball.turn() - turn == match command {
       some(:say(remark)) => min(remark.pieces.size, left)
       some(:wait(turns)) if turns <= left => turns
@@ -144,4 +149,65 @@ test "help and people show their own pages" {
   var evening = Session.new(:haste)
   expect reply(edit evening, :help).contains("Your [partner] always hears you.")
   expect reply(edit evening, :people).contains("General Gore   Deaf since the artillery.")
+}
+
+// Types lines, and returns the reply to the last.
+fn reply_after(edit evening: Session, lines: [Str]) -> Text {
+  var page = Page.new()
+  for line in lines { page = evening.answer(commands.parse(line)) }
+  page.lines.join("\n")
+}
+
+fn turn_shown(reply: Str) -> Str {
+  reply[(reply.find_bytes("── Turn ") else panic("no turn is shown"))..]
+}
+
+test "back takes back one remark or wait at a time, and shows the turn as it first was" {
+  var evening = Session.new(:haste)
+  first = turn_shown(evening.begin().lines.join("\n"))
+  second = turn_shown(reply_after(edit evening, ["wait"]))
+  expect second.contains("Mr. Eames murmurs")
+  expect reply_after(edit evening, ["deny", "back"])
+    == "\nYou think better of it, and are back at turn 2.\n\n{second}"
+  expect reply_after(edit evening, ["undo"])
+    == "\nYou think better of it, and are back at turn 1.\n\n{first}"
+  expect reply_after(edit evening, ["back"]) == "\nThere is nothing to take back."
+}
+
+test "back to cuts a wait short, and takes a sentence back whole" {
+  var evening = Session.new(:haste)
+  _ = evening.begin()
+  ninth = reply_after(edit evening, ["wait 3", "explain", "wait 4", "back to 9"])
+  expect ninth.contains("are back at turn 9.") and ninth.contains("Miss Bell murmurs")
+  seventh = reply_after(edit evening, ["back"])
+  expect seventh.contains("are back at turn 7.") and not seventh.contains("murmurs")
+  expect reply_after(edit evening, ["back to 6"]).contains("are back at turn 4.")
+  expect reply_after(edit evening, ["back to 4"]) == "\nYou have not danced turn 4."
+  expect reply_after(edit evening, ["back to 99"]) == "\nYou have not danced turn 99."
+  expect reply_after(edit evening, ["back to 2"]).contains("are back at turn 2.")
+}
+
+test "back passes over whatever took no time" {
+  var evening = Session.new(:haste)
+  expect reply_after(edit evening, ["wait 15", "explain", "try love", "wait 9", "", "x", "back"])
+    .contains("are back at turn 16.")
+}
+
+// In a list of choices, none stands for a turn of silence.
+test "a detour that's taken back leaves no trace in anything that's printed later" (
+  dance: Dance,
+  choices: List<(Remark?, Remark?)>,
+) {
+  var straight = Session.new(dance), wavering = Session.new(dance)
+  expect straight.begin() == wavering.begin()
+  for (detour, choice) in choices {
+    if straight.ball.upcoming.size <= 6 { break }
+    _ = wavering.answer(if detour is some(remark) { :say(remark) } else { :wait(6) })
+    _ = wavering.answer(:back)
+    command: Command = if choice is some(remark) { :say(remark) } else { :wait(1) }
+    expect wavering.answer(command) == straight.answer(command)
+  }
+
+  expect wavering.answer(:wait_to_end) == straight.answer(:wait_to_end)
+  expect wavering == straight
 }

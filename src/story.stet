@@ -50,6 +50,8 @@ const commands: List<(Str, Str)> = [
   ("3, or love", "begin that remark now, which takes a turn for each piece"),
   ("try 3", "see who would catch what, without saying it"),
   ("wait", "dance a turn in silence (also: wait 4, wait all)"),
+  ("back", "take back your latest remark or wait (also: undo)"),
+  ("back to 7", "return to turn 7, or to the start of a sentence running then"),
   ("card", "preview all the rest of the dance"),
   ("remarks", "list what you can say"),
   ("people", "recall who is who"),
