@@ -17,6 +17,9 @@ pub type Command =
   | help
   | quit
 
+// These work in the morning too.
+pub fn Command.is_second_thought(self) -> Bool { self is :back | :back_to(_) }
+
 fn parse_remark(word: Str) -> Remark? {
   number = word.to_int() else return Remark.from_name(word)
   if 1 <= number <= Remark.all.size { Remark.all[number - 1] } else { none }

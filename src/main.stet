@@ -29,40 +29,68 @@ fn read_command(edit input: io.Reader) -> Command? {
 
 fn play(dance: Dance) {
   // The letters come only after the whole of the chosen dance.
-  claim before read_post(_, ball, _) { ball.danced == dance.meetings() }
+  claim before read_post(_, evening, _) { evening.ball.danced == dance.meetings() }
 
   var input = io.stdin(), evening = Session.new(dance)
   print(evening.begin())
-  while not evening.ball.is_over() {
-    print(session.prompt())
-    command = read_command(edit input)
-    print(evening.answer(command))
-    if command == :quit { return }
-  }
+  loop {
+    while not evening.ball.is_over() {
+      print(session.prompt())
+      command = read_command(edit input)
+      print(evening.answer(command))
+      if command == :quit { return }
+    }
 
-  read_post(edit input, evening.ball, dance)
+    read_post(edit input, edit evening, dance)
+    if evening.ball.is_over() { return }  // Otherwise the player has gone back.
+  }
 }
 
-// Pauses before each letter. Once the input has ended, the rest follow without waiting.
-fn read_post(edit input: io.Reader, ball: Ball, dance: Dance) {
+// Pauses before each letter, and after the epilogue. Once the input has ended, the rest follow
+// without waiting.
+fn read_post(edit input: io.Reader, edit evening: Session, dance: Dance) {
+  require evening.ball.is_over()
+
   // The letters and the epilogue are all about the same evening.
-  claim before morning.open_letter(evening, _) { evening == ball }
-  claim before morning.epilogue(_, ending) { ending == Outcome.of(ball) }
+  claim before morning.open_letter(ball, _) { ball == (old evening).ball }
+  claim before morning.epilogue(_, ending) { ending == Outcome.of((old evening).ball) }
 
   var has_input = true
   for writer in Guest.all {
     if has_input {
-      Console.print("\nThe morning brings a letter from {writer.title}. Press Enter to open it.")
-      match input.read_line() {
-        some(line) => if commands.parse(line.utf8_lossy()) == :quit { return }
-        none => has_input = false
+      prompt = "The morning brings a letter from {writer.title}. Press Enter to open it."
+      match pause(edit input, edit evening, prompt) {
+        :went_back | :quit => return
+        :input_ended => has_input = false
+        :other_line => {}
       }
     }
 
-    print(morning.open_letter(ball, writer))
+    print(morning.open_letter(evening.ball, writer))
   }
 
-  print(morning.epilogue(dance, Outcome.of(ball)))
+  print(morning.epilogue(dance, Outcome.of(evening.ball)))
+  last_prompt = "Another way? Type back, back to N, hint or quit."
+  while has_input and pause(edit input, edit evening, last_prompt) == :other_line {}
+}
+
+type PauseEnd = went_back | quit | input_ended | other_line
+
+// Prompts in the morning, and does so again after each reply that leaves the dance over.
+fn pause(edit input: io.Reader, edit evening: Session, prompt: Str) -> PauseEnd {
+  require evening.ball.is_over()
+
+  while evening.ball.is_over() {
+    Console.print("\n{prompt}")
+    line = input.read_line() else return :input_ended
+    match commands.parse(line.utf8_lossy()) {
+      some(:quit) => return :quit
+      some(command) if command.is_second_thought() => print(evening.answer(command))
+      else => return :other_line
+    }
+  }
+
+  :went_back
 }
 
 fn main() -> u8 {

@@ -183,27 +183,27 @@ test "an aunt who is won over shows it on the floor" with scenarios {
   })
 }
 
-// Types the actions and dances to the end. All that's printed after the opening has to be what the
-// model expects.
+// Types the actions, dances to the end and opens the letters. All that's printed after the opening
+// has to be what the model expects.
 fn expect_as_modelled(dance: Dance, actions: [Action]) {
   var expected = List<Text>(), input = "", model = Model.new(dance)
-  for action in actions + [Action.wait_to_end] {
-    if model.is_over() { break }
+  for action in actions + [Action.wait_to_end] + List.filled(Guest.all.size, Action.look) {
     input.add("{action.typed()}\n")
-    expected.push(unwrapped(model.reply(action)))
+    expected += model.prompt()
+    expected += model.reply(action)
   }
 
-  expected[expected.size - 1].add(" {unwrapped(model.morning())}")
-  result = run_command("--dance {dance.name}", input: input + "\n".repeat(Guest.all.size))
+  expect model.has_read_all()
+  expected += model.prompt()
+  result = run_command("--dance {dance.name}", input: input)
   expect result.exit_code == 0 and result.stderr == ""
-  printed =
-    unwrapped([result.stdout.replace("─", "")]).split_text(unwrapped(session.prompt().lines))
-  replies = printed.map(reply => reply.trim())[1..]
-  for at, reply in expected {
-    expect replies.get(at) == unwrapped([reply.replace("─", "")])
-  }
+  expect replies([result.stdout])[1..] == replies(expected)[1..]
+}
 
-  expect replies.size == expected.size
+// Splits what's printed at each of the dance's prompts.
+fn replies(lines: [Text]) -> List<Text> {
+  printed = unwrapped(lines.map(line => line.replace("─", "")))
+  printed.split_text(unwrapped(session.prompt().lines)).map(reply => "{reply.trim()}")
 }
 
 test "the General and Mrs. Fitch know nothing of what only the Captain heard" with scenarios {
@@ -245,5 +245,52 @@ test "once the input has ended, the letters come without a pause" with scenarios
     expect result.stdout.count("Press Enter") == 2
     expect result.stdout.count("── From ") == 7
     expect result.stdout.ends_with("So much was left unsaid.\n")
+  })
+}
+
+const another_way = "\nAnother way? Type back, back to N, hint or quit.\n"
+
+fn letter_prompt(writer: Guest) -> Text {
+  "\nThe morning brings a letter from {writer.title}. Press Enter to open it.\n"
+}
+
+test "going back at a letter resumes the dance, and the letters then start again" with scenarios {
+  with_game(() => {
+    printed = run_command("", input: "wait 21\nlove\n\nback to 23\n\nback\nwait\n\nquit\n").stdout
+    second = letter_prompt(:dacre)
+    expect printed.contains("{second}\nYou have not danced turn 23.\n{second}\n── From Mr. Dacre")
+    expect printed.contains(
+      "{letter_prompt(:gore)}\nYou think better of it, and are back at turn 22.\n\n── Turn 22 of"
+    )
+    expect printed.count("── From Miss Bell") == 2 and printed.ends_with(second)
+  })
+}
+
+test "after the epilogue, other lines bring the question again until you quit" with scenarios {
+  with_game(() => {
+    ending = each("", "quit\nback\n")
+    result = run_command("", input: "wait all\n{"\n".repeat(7)}\nlove\nhelp\nback 7\n{ending}")
+    expect result.exit_code == 0
+    expect result.stdout.ends_with("So much was left unsaid.\n{another_way.repeat(5)}")
+  })
+}
+
+test "a lost evening can be won after its epilogue" with scenarios {
+  with_game(() => {
+    lost = "wait all\n{"\n".repeat(7)}"
+    printed = evening(:haste, "{lost}back to 12\ndeny\nwait 2\nexplain\nvouch\nlove\n")
+    expect printed.contains("left unsaid. {another_way.trim()} You think better of it")
+    expect printed.contains("A perfect figure.") and printed.count("Another way?") == 1
+  })
+}
+
+test "going back to any turn, from any prompt of the morning, goes as the model says"
+    with scenarios {
+  opened = List.filled(each(0, 3, 7), Action.look)
+  danced: List<Action> = [:wait(4), :say(:explain), :say(:deny), :wait(2), :wait_to_end]
+  with_game(() => {
+    for turn in 1..=23 {
+      expect_as_modelled(:aunt, danced + opened + [Action.back_to(turn), :back, :say(:love)])
+    }
   })
 }

@@ -11,6 +11,7 @@ import ./outcome { Outcome, is_put_off, romance, shuns_you, suit }
 import ./reactions { gesture_on }
 import ./reading { CardRow, card_lines, floor_lines, printed_turns, read_card }
 import ./remarks { Remark, Snatch }
+import ./session
 
 pub type ShortWait = Int where 1 <= it <= 4
 
@@ -52,6 +53,7 @@ pub type Model {
   last_murmurs: Map<Guest, Text> = Map(),
   arrivals: List<Arrival> = [],  // One for each turn so far that no sentence ran into.
   beginnings: List<Int> = [],    // The turn at which each remark or wait that still stands began.
+  letters_opened: Int = 0,
 }
 
 pub fn Model.new(dance: Dance) -> Model {
@@ -63,7 +65,21 @@ pub fn Model.new(dance: Dance) -> Model {
 
 pub fn Model.is_over(self) -> Bool { @turns_danced == @card.size }
 
+pub fn Model.has_read_all(self) -> Bool { @letters_opened == Guest.all.size }
+
+pub fn Model.prompt(self) -> List<Text> {
+  if not @is_over() { return session.prompt().lines }
+  writer =
+    Guest.all.get(@letters_opened) else return ["Another way? Type back, back to N, hint or quit."]
+
+  ["The morning brings a letter from {writer.title}. Press Enter to open it."]
+}
+
 pub fn Model.reply(edit self, action: Action) -> List<Text> {
+  if @is_over() and action is not :back | :back_to(_) {
+    return if @has_read_all() { [] } else { @open_letter() }
+  }
+
   left = @card.size - @turns_danced
   match action {
     :say(remark) => @say(remark)
@@ -80,13 +96,12 @@ pub fn Model.reply(edit self, action: Action) -> List<Text> {
   }
 }
 
-pub fn Model.morning(self) -> List<Text> {
-  var lines = List<Text>()
-  for writer in Guest.all {
-    lines.push("The morning brings a letter from {writer.title}. Press Enter to open it.")
-    lines.push("From {writer.title}")
-    lines += letter(@mind(writer))
-  }
+fn Model.open_letter(edit self) -> List<Text> {
+  writer = Guest.all[@letters_opened]
+  @letters_opened += 1
+  var lines: List<Text> = ["From {writer.title}"]
+  lines += letter(@mind(writer))
+  if not @has_read_all() { return lines }
 
   ending = Outcome {
     suit: suit(@mind(:ashby)),
@@ -176,6 +191,7 @@ fn Model.go_back(edit self, turn: Int) -> List<Text> {
   @arrivals.retain(arrival => arrival.turns_danced < turn)
   reached = @arrivals[@arrivals.size - 1]
   @turns_danced = reached.turns_danced
+  @letters_opened = 0
   @caught = reached.caught
   @last_murmurs = reached.last_murmurs
   @beginnings.retain(began => began <= reached.turns_danced)

@@ -36,7 +36,7 @@ pub fn Session.begin(edit self) -> Page {
 
 // `command` is none for a line that wasn't understood.
 pub fn Session.answer(edit self, command: Command?) -> Page {
-  require not @ball.is_over()
+  require not @ball.is_over() or command?.is_second_thought() == true
 
   // Only speaking, waiting and going back move the dance.
   spec goes_back = command is some(:back | :back_to(_))

@@ -70,4 +70,5 @@ pub fn explain(edit page: Page) {
     When it is hushed, the whole set can. But Mrs. Fitch hears one place further than that, and the
     General never overhears. Only wait and the remarks take any time.
     """)
+  page.paragraph("You can still go back in the morning, before any letter or after them all.")
 }
