@@ -25,7 +25,7 @@ pub type Notion =
 
 // What the words mean on their face. A scrap means nothing, and nor does a personal remark that
 // was made to someone else.
-fn plain_sense(listener: Guest, snatch: Snatch) -> Notion? {
+pub fn plain_sense(listener: Guest, snatch: Snatch) -> Notion? {
   (first, second, third) = (snatch.has(0), snatch.has(1), snatch.has(2))
   began_to_me = snatch.addressee(0) == listener
   went_on_to_me = snatch.addressee(1) == listener

@@ -7,7 +7,7 @@ import ./minds { Mind, gives_bell_away, is_declaration_to, is_whole_denial }
 pub type Suit = proposes | stays | parts_friends | rebuffed | misunderstands
 
 // Of all that he takes to heart, he goes by the last.
-fn feels_rebuffed(captain: Mind) -> Bool {
+pub fn feels_rebuffed(captain: Mind) -> Bool {
   claim result == any at, belief in captain.beliefs {
     belief.snatch.remark is :love | :beg
       and belief.notion is :loves_another | :loves_nobody | :spurned | :dismissed
