@@ -294,3 +294,14 @@ test "going back to any turn, from any prompt of the morning, goes as the model 
     }
   })
 }
+
+test "a hint in the morning brings the same prompt again" with scenarios {
+  (opened, prompt) = each((1, letter_prompt(:dacre)), (7, "{another_way}"))
+  with_game(() => {
+    input = "wait all\n{"\n".repeat(opened)}{each("hint", "hint more")}\nquit\n"
+    expect run_command("--dance aunt", input: input).stdout.ends_with(
+      "{prompt}\nA perfect figure was last within reach at turn 2. The Captain was last within\n"
+        + "reach at turn 11.\n{prompt}"
+    )
+  })
+}

@@ -1,5 +1,7 @@
 // The commands that take time. A list of them, oldest first, is the whole story of an evening.
+import ./ball { Ball }
 import ./commands { Turns }
+import ./dances { Dance }
 import ./remarks { Remark }
 
 pub type Move = say(Remark) | wait(Turns)
@@ -10,6 +12,18 @@ pub fn Move.turns(self) -> Turns {
     :say(remark) => remark.pieces.size
     :wait(turns) => turns
   }
+}
+
+pub fn ball_after(dance: Dance, moves: [Move]) -> Ball {
+  var ball = Ball.new(dance)
+  for move in moves {
+    match move {
+      :say(remark) => _ = ball.say(remark)
+      :wait(turns) => for _ in 0..turns { _ = ball.wait() }
+    }
+  }
+
+  ball
 }
 
 // Returns the moves that still stand after going back to the start of a turn. A wait that was

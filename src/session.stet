@@ -4,6 +4,7 @@ import ./ball { Ball }
 import ./cast { Guest }
 import ./commands { Command, Turns }
 import ./dances { Dance }
+import ./hints { hint }
 import ./minds { Mind, is_whole }
 import ./moves { Move, made_before }
 import ./page { Page }
@@ -74,6 +75,8 @@ pub fn Session.answer(edit self, command: Command?) -> Page {
     some(:back) => @go_back(edit page, copy @moves[..@moves.size - 1])
     some(:back_to(turn)) if turn < @ball.turn() => @go_back(edit page, made_before(@moves, turn))
     some(:back_to(turn)) => page.paragraph("You have not danced turn {turn}.")
+    some(:hint) => page.paragraph(hint(@dance, @moves, :brief))
+    some(:hint_more) => page.paragraph(hint(@dance, @moves, :with_next_remark))
     some(:rehearse(remark)) => screen.draw_rehearsal(edit page, @ball.rehearse(remark))
     some(:look) => @show_turn(edit page)
     some(:card) => screen.draw_card(edit page, @ball, @ball.upcoming.size)
@@ -95,7 +98,7 @@ pub fn prompt() -> Page {
       + List.filled_by(Remark.all.size, at => "{at + 1} {Remark.all[at].name}").join(", ")
       + "?"
   )
-  page.line("Or: try N, wait, card, remarks, people, help, quit")
+  page.line("Or: try N, wait, back, hint, card, remarks, people, help, quit")
   page
 }
 

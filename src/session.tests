@@ -145,6 +145,13 @@ test "each remark is listed and offered by the number that says it" {
   expect prompt().lines[1].contains("{number} {name}")
 }
 
+test "the prompt and help offer going back and hints" {
+  var evening = Session.new(:haste)
+  expect prompt().lines[2] == "Or: try N, wait, back, hint, card, remarks, people, help, quit"
+  expect reply(edit evening, :help)
+    .contains("\n  {each("back", "back to 7", "hint", "hint more")}  ")
+}
+
 test "help and people show their own pages" {
   var evening = Session.new(:haste)
   expect reply(edit evening, :help).contains("Your [partner] always hears you.")
@@ -210,4 +217,16 @@ test "a detour that's taken back leaves no trace in anything that's printed late
 
   expect wavering.answer(:wait_to_end) == straight.answer(:wait_to_end)
   expect wavering == straight
+}
+
+test "a hint is one wrapped paragraph, follows going back and changes nothing" {
+  var evening = Session.new(:aunt)
+  _ = reply_after(edit evening, ["wait 2", "wait 8", "explain"])
+  before = copy evening
+  expect reply_after(edit evening, [each("hint", "hint more")])
+    == "\nA perfect figure was last within reach at turn 2. The Captain was last within\n"
+      + "reach at turn 11."
+  expect evening == before
+  expect reply_after(edit evening, ["back to 2", "hint"]).ends_with("in 4 more remarks.")
+  expect reply_after(edit evening, ["hint more"]).ends_with("remarks. Begin secret at turn 2.")
 }

@@ -1,4 +1,3 @@
-import ./dances { Dance }
 import ./helpers { hearings, histories, mind, play_choices, snatch }
 import ./morning { epilogue }
 import ./outcome { Outcome }

@@ -52,6 +52,8 @@ const commands: List<(Str, Str)> = [
   ("wait", "dance a turn in silence (also: wait 4, wait all)"),
   ("back", "take back your latest remark or wait (also: undo)"),
   ("back to 7", "return to turn 7, or to the start of a sentence running then"),
+  ("hint", "learn whether a perfect figure is in reach, or when it last was"),
+  ("hint more", "the same, with the next remark of a shortest way there"),
   ("card", "preview all the rest of the dance"),
   ("remarks", "list what you can say"),
   ("people", "recall who is who"),
@@ -70,5 +72,5 @@ pub fn explain(edit page: Page) {
     When it is hushed, the whole set can. But Mrs. Fitch hears one place further than that, and the
     General never overhears. Only wait and the remarks take any time.
     """)
-  page.paragraph("You can still go back in the morning, before any letter or after them all.")
+  page.paragraph("You can still go back, or ask for a hint, before each letter and at the end.")
 }

@@ -1,0 +1,40 @@
+// What the player is told on asking for a hint.
+import ./dances { Dance }
+import ./moves { Move, ball_after, made_before }
+import ./search { prospect }
+import ./standing { Goal }
+
+pub type Detail = brief | with_next_remark
+
+// `moves` are those that have been made so far.
+pub fn hint(dance: Dance, moves: [Move], detail: Detail) -> Text {
+  ball = ball_after(dance, moves)
+  match prospect(ball, :perfect_figure) {
+    :earned => "Nothing more need be said for a perfect figure."
+    :within_reach(remarks, next) => {
+      reach =
+        "A perfect figure is within reach, in {remarks.with_noun("more remark", "more remarks")}."
+      if detail == :brief { reach } else { "{reach} Begin {next.remark.name} at turn {next.turn}." }
+    }
+    :out_of_reach => {
+      captain = if prospect(ball, :proposal) == :out_of_reach {
+        "The Captain was last within reach at turn {last_chance(dance, moves, :proposal)}."
+      } else {
+        "The Captain is not lost."
+      }
+
+      turn = last_chance(dance, moves, :perfect_figure)
+      "A perfect figure was last within reach at turn {turn}. {captain}"
+    }
+  }
+}
+
+// Returns the latest turn that the player can go back to, and still earn the goal.
+fn last_chance(dance: Dance, moves: [Move], goal: Goal) -> Int {
+  for turn in reverse 1..ball_after(dance, moves).turn() {
+    ball = ball_after(dance, made_before(moves, turn))
+    if prospect(ball, goal) != :out_of_reach { return ball.turn() }
+  }
+
+  panic("every dance can be won from its first turn")
+}
