@@ -222,7 +222,7 @@ test "any one remark, at any turn of any dance, goes as the model says" with sce
   with_game(() => {
     for silent_turns in 0..dance.meetings().size {
       silence = List.filled(silent_turns, Action.wait(1))
-      expect_as_modelled(dance, silence + [Action.rehearse(remark), :say(remark)])
+      expect_as_modelled(dance, silence + [Action.rehearse(remark), :say(remark), :hint_more])
     }
   })
 }

@@ -1,9 +1,10 @@
 // A plain version of the evening, which says what each reply should be. It has no Ball: who hears
 // each turn is read from the card that the game prints when the player keeps silent. It borrows the
-// guests' lines and their way of thinking, which are tested in their own modules.
+// guests' lines, their way of thinking and the search for hints, which have their own tests.
 import ./asides { aside }
 import ./cast { Guest }
 import ./dances { Dance }
+import ./helpers { play_choices }
 import ./letters { letter }
 import ./minds { Mind }
 import ./morning { epilogue }
@@ -11,7 +12,9 @@ import ./outcome { Outcome, is_put_off, romance, shuns_you, suit }
 import ./reactions { gesture_on }
 import ./reading { CardRow, card_lines, floor_lines, printed_turns, read_card }
 import ./remarks { Remark, Snatch }
+import ./search { Prospect, prospect }
 import ./session
+import ./standing { Goal }
 
 pub type ShortWait = Int where 1 <= it <= 4
 
@@ -24,6 +27,8 @@ pub type Action =
   | wait_to_end
   | back
   | back_to(Turn)
+  | hint
+  | hint_more
   | look
   | mistype
 
@@ -35,6 +40,8 @@ pub fn Action.typed(self) -> Text {
     :wait_to_end => "wait all"
     :back => "back"
     :back_to(turn) => "back to {turn}"
+    :hint => "hint"
+    :hint_more => "hint more"
     :look => ""
     :mistype => "wiat"
   }
@@ -43,12 +50,18 @@ pub fn Action.typed(self) -> Text {
 const silent_turns = Dance.all.map(dance => printed_turns(dance))
 
 // How things stood on arriving at a turn, before its murmur.
-data Arrival { turns_danced: Int, caught: List<(Guest, Snatch)>, last_murmurs: Map<Guest, Text> }
+data Arrival {
+  turns_danced: Int,
+  choices: List<Remark?>,
+  caught: List<(Guest, Snatch)>,
+  last_murmurs: Map<Guest, Text>,
+}
 
 pub type Model {
   dance: Dance,
   card: List<CardRow>,
   turns_danced: Int = 0,
+  choices: List<Remark?> = [],  // Each remark so far, and none for each turn of silence.
   caught: List<(Guest, Snatch)> = [],
   last_murmurs: Map<Guest, Text> = Map(),
   arrivals: List<Arrival> = [],  // One for each turn so far that no sentence ran into.
@@ -76,7 +89,7 @@ pub fn Model.prompt(self) -> List<Text> {
 }
 
 pub fn Model.reply(edit self, action: Action) -> List<Text> {
-  if @is_over() and action is not :back | :back_to(_) {
+  if @is_over() and action is not :back | :back_to(_) | :hint | :hint_more {
     return if @has_read_all() { [] } else { @open_letter() }
   }
 
@@ -91,6 +104,7 @@ pub fn Model.reply(edit self, action: Action) -> List<Text> {
     :back => ["There is nothing to take back."]
     :back_to(turn) if turn <= @turns_danced => @go_back(turn)
     :back_to(turn) => ["You have not danced turn {turn}."]
+    :hint | :hint_more => [@hint(action == :hint_more)]
     :look => @turn()
     :mistype => ["That is not a step that you know. Type help for those that you do."]
   }
@@ -162,6 +176,7 @@ fn Model.say(edit self, remark: Remark) -> List<Text> {
   }
 
   @turns_danced += rows.size
+  @choices.push(remark)
   @arrive()
   lines + @turn()
 }
@@ -173,6 +188,7 @@ fn Model.wait(edit self, turns: Int) -> List<Text> {
     lines.push("You dance with {@card[@turns_danced].partner.title}, and say nothing.")
     lines += @murmur()
     @turns_danced += 1
+    @choices.push(none)
     @arrive()
   }
 
@@ -182,6 +198,7 @@ fn Model.wait(edit self, turns: Int) -> List<Text> {
 fn Model.arrive(edit self) {
   @arrivals.push(Arrival {
     turns_danced: @turns_danced,
+    choices: @choices,
     caught: @caught,
     last_murmurs: @last_murmurs,
   })
@@ -192,11 +209,35 @@ fn Model.go_back(edit self, turn: Int) -> List<Text> {
   reached = @arrivals[@arrivals.size - 1]
   @turns_danced = reached.turns_danced
   @letters_opened = 0
+  @choices = reached.choices
   @caught = reached.caught
   @last_murmurs = reached.last_murmurs
   @beginnings.retain(began => began <= reached.turns_danced)
   lines: List<Text> = ["You think better of it, and are back at turn {@turns_danced + 1}."]
   lines + @turn()
+}
+
+fn Model.prospect(self, choices: [Remark?], goal: Goal) -> Prospect {
+  prospect(play_choices(@dance, choices), goal)
+}
+
+fn Model.last_within_reach(self, goal: Goal) -> Int {
+  hopeful = @arrivals.last_where(arrival => @prospect(arrival.choices, goal) != :out_of_reach)
+  (hopeful else panic("it never was")).turns_danced + 1
+}
+
+fn Model.hint(self, says_more: Bool) -> Text {
+  perfect = @prospect(@choices, :perfect_figure)
+  if perfect == :earned { return "Nothing more need be said for a perfect figure." }
+  if perfect is :within_reach(count, next) {
+    noun = if count == 1 { "remark" } else { "remarks" }
+    more = if says_more { " Begin {next.remark.name} at turn {next.turn}." } else { "" }
+    return "A perfect figure is within reach, in {count} more {noun}.{more}"
+  }
+
+  lost = "A perfect figure was last within reach at turn {@last_within_reach(:perfect_figure)}."
+  if @prospect(@choices, :proposal) != :out_of_reach { return "{lost} The Captain is not lost." }
+  "{lost} The Captain was last within reach at turn {@last_within_reach(:proposal)}."
 }
 
 // Whatever has been said, a turn has the floor and the card that it would have had in silence.

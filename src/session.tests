@@ -1,7 +1,9 @@
 import ./commands
 import ./figures { Step }
 import ./floor { Floor }
-import ./reading { floor_lines, printed_turns, read_card, read_floor }
+import ./morning { epilogue }
+import ./outcome { Outcome }
+import ./reading { floor_lines, printed_turns, read_card, read_floor, unwrapped }
 import ./remarks { Remark }
 
 fn reply(edit evening: Session, command: Command) -> Text {
@@ -229,4 +231,30 @@ test "a hint is one wrapped paragraph, follows going back and changes nothing" {
   expect evening == before
   expect reply_after(edit evening, ["back to 2", "hint"]).ends_with("in 4 more remarks.")
   expect reply_after(edit evening, ["hint more"]).ends_with("remarks. Begin secret at turn 2.")
+}
+
+test "after any one remark, typing what the hints say ends in a perfect figure" {
+  dance = each(Dance.all)
+  var evening = Session.new(dance)
+  _ = reply(edit evening, :wait(each(1, 4, 10, 19)))
+  _ = reply(edit evening, :say(each(Remark.all)))
+  loop {
+    words = unwrapped(evening.answer(:hint_more).lines)
+    match words.replace(".", "").words().list() {
+      ["Nothing", ..] => break
+      [_, _, _, "was", _, _, _, _, _, turn, ..] => {
+        reached = reply_after(edit evening, ["back to {turn}"])
+        expect reached.contains("are back at turn {turn}.")
+        expect not reply(edit evening, :hint).contains("was last within reach")
+      }
+      [_, _, _, "is", _, _, _, _, _, _, "Begin", remark, _, _, turn] => {
+        while "{evening.ball.turn()}" != turn { _ = reply(edit evening, :wait(1)) }
+        _ = reply_after(edit evening, [remark])
+      }
+      else => panic("not a hint")
+    }
+  }
+
+  if not evening.ball.is_over() { _ = reply(edit evening, :wait_to_end) }
+  expect unwrapped(epilogue(dance, Outcome.of(evening.ball)).lines).contains("A perfect figure.")
 }

@@ -22,6 +22,22 @@ expect_text 'A perfect figure.'
 } | "$PROGRAM" > out
 expect_text 'So much was left unsaid.'
 
+# A hint comes within a second. These are the slowest kind, which look back over a whole evening.
+for dance in haste aunt magpie; do
+  start=$(date +%s)
+  { echo 'wait all'; yes hint | head -n 10; } | "$PROGRAM" --dance "$dance" > out
+  [ $(($(date +%s) - start)) -lt 10 ] || { echo "ten hints in $dance took ten seconds"; exit 1; }
+  expect_text 'A perfect figure was last within reach'
+done
+
+# Going back 5,000 times leaves the happiest ending as it was.
+{
+  printf 'wait 11\n1\nwait 2\n2\n5\n'
+  yes "$(printf 'beg\nback')" | head -n 10000
+  echo 3
+} | "$PROGRAM" > out
+expect_text 'A perfect figure.'
+
 # With no input at all, it says good night.
 "$PROGRAM" < /dev/null > out
 expect_text 'You plead a headache'
