@@ -6,6 +6,7 @@ import ./cast { Guest }
 import ./commands { Command }
 import ./dances { Dance }
 import ./morning
+import ./moves { comes_of }
 import ./outcome { Outcome }
 import ./page { Page }
 import ./session { Session }
@@ -31,10 +32,17 @@ fn play(dance: Dance) {
   // The letters come only after the whole of the chosen dance.
   claim before read_post(_, evening, _) { evening.ball.danced == dance.meetings() }
 
+  // Their writers have caught only the remarks that still stand.
+  claim before read_post(_, evening, _) { comes_of(evening.ball, evening.moves) }
+
   var input = io.stdin(), evening = Session.new(dance)
   print(evening.begin())
   loop {
+    invariant evening.dance == dance and comes_of(evening.ball, evening.moves)
+
     while not evening.ball.is_over() {
+      invariant evening.dance == dance and comes_of(evening.ball, evening.moves)
+
       print(session.prompt())
       command = read_command(edit input)
       print(evening.answer(command))
@@ -50,6 +58,8 @@ fn play(dance: Dance) {
 // without waiting.
 fn read_post(edit input: io.Reader, edit evening: Session, dance: Dance) {
   require evening.ball.is_over()
+  proved require comes_of(evening.ball, evening.moves)
+  claim evening.dance == (old evening).dance and comes_of(evening.ball, evening.moves)
 
   // The letters and the epilogue are all about the same evening.
   claim before morning.open_letter(ball, _) { ball == (old evening).ball }
@@ -57,6 +67,8 @@ fn read_post(edit input: io.Reader, edit evening: Session, dance: Dance) {
 
   var has_input = true
   for writer in Guest.all {
+    invariant evening.ball == (old evening).ball
+
     if has_input {
       prompt = "The morning brings a letter from {writer.title}. Press Enter to open it."
       match pause(edit input, edit evening, prompt) {
@@ -79,8 +91,14 @@ type PauseEnd = went_back | quit | input_ended | other_line
 // Prompts in the morning, and does so again after each reply that leaves the dance over.
 fn pause(edit input: io.Reader, edit evening: Session, prompt: Str) -> PauseEnd {
   require evening.ball.is_over()
+  proved require comes_of(evening.ball, evening.moves)
+  claim evening.dance == (old evening).dance and comes_of(evening.ball, evening.moves)
+  claim if succeeds and result != :went_back { evening.ball == (old evening).ball }
 
   while evening.ball.is_over() {
+    invariant evening.dance == (old evening).dance and comes_of(evening.ball, evening.moves)
+    invariant if evening.ball.is_over() { evening.ball == (old evening).ball }
+
     Console.print("\n{prompt}")
     line = input.read_line() else return :input_ended
     match commands.parse(line.utf8_lossy()) {

@@ -1,8 +1,9 @@
 // The commands that take time. A list of them, oldest first, is the whole story of an evening.
 import ./ball { Ball }
+import ./cast { Guest }
 import ./commands { Turns }
-import ./dances { Dance }
-import ./remarks { Remark }
+import ./dances { Dance, Meeting }
+import ./remarks { Remark, Snatch, caught_by }
 
 pub type Move = say(Remark) | wait(Turns)
 
@@ -14,9 +15,42 @@ pub fn Move.turns(self) -> Turns {
   }
 }
 
+pub spec fn turns_of(moves: [Move]) -> Int {
+  claim result >= 0
+
+  moves.sum(move => move.turns())
+}
+
+pub spec fn caught_during(guest: Guest, meetings: [Meeting], moves: [Move]) -> [Snatch] {
+  last = moves.last() else return []
+  earlier = moves[..moves.size - 1]
+  upcoming = meetings[min(turns_of(earlier), meetings.size)..]
+  if last is :say(remark)
+      and caught_by(guest, remark, upcoming.first_items(remark.pieces.size)) is some(snatch) {
+    caught_during(guest, meetings, earlier) + [snatch]
+  } else {
+    caught_during(guest, meetings, earlier)
+  }
+}
+
+// No move began after the dance was over, it has come just as far as the moves take it, and each
+// guest has caught just what could be heard of them.
+pub spec fn comes_of(ball: Ball, moves: [Move]) -> Bool {
+  meetings = ball.danced + ball.upcoming
+  (moves.is_empty() or turns_of(moves[..moves.size - 1]) < meetings.size)
+    and ball.danced.size == min(turns_of(moves), meetings.size)
+    and every guest: Guest {
+      ball.snatches(guest) == caught_during(guest, meetings, moves)
+    }
+}
+
 pub fn ball_after(dance: Dance, moves: [Move]) -> Ball {
+  claim result.danced + result.upcoming == dance.meetings() and comes_of(result, moves)
+
   var ball = Ball.new(dance)
-  for move in moves {
+  for done, move in moves {
+    invariant ball.danced + ball.upcoming == dance.meetings() and comes_of(ball, moves[..done])
+
     match move {
       :say(remark) => _ = ball.say(remark)
       :wait(turns) => for _ in 0..turns { _ = ball.wait() }
@@ -29,8 +63,24 @@ pub fn ball_after(dance: Dance, moves: [Move]) -> Ball {
 // Returns the moves that still stand after going back to the start of a turn. A wait that was
 // running then is cut short, and a sentence is taken back whole.
 pub fn made_before(moves: [Move], turn: Turns) -> List<Move> {
+  // The first moves are kept as they were, except that the last of them may be a shorter wait.
+  claim result.size <= moves.size and every at, move in result {
+    move == moves[at]
+      or (at == result.size - 1 and move is :wait(rest) and moves[at] is :wait(all) and rest < all)
+  }
+
+  // They lead to that very turn, or else to the start of the sentence that runs into it.
+  claim turns_of(result) < turn
+  claim if turns_of(result) + 1 < turn <= turns_of(moves) {
+    result == moves[..result.size]
+      and moves.get(result.size) is some(:say(remark))
+      and turn <= turns_of(result) + remark.pieces.size
+  }
+
   var kept = List<Move>(), left = turn - 1
-  for move in moves {
+  for done, move in moves {
+    invariant kept == moves[..done] and left == turn - 1 - turns_of(kept) and left >= 0
+
     if move.turns() > left {
       if move is :wait(_) and left > 0 { kept.push(:wait(left)) }
       break

@@ -6,7 +6,7 @@ import ./commands { Command, Turns }
 import ./dances { Dance }
 import ./hints { hint }
 import ./minds { Mind, is_whole }
-import ./moves { Move, made_before }
+import ./moves { Move, comes_of, made_before }
 import ./page { Page }
 import ./reactions { Reaction, reaction }
 import ./remarks { Remark, caught_by }
@@ -17,14 +17,18 @@ const preview_turns = 6
 
 pub type Session {
   pub readonly ball: Ball,
-  dance: Dance,
-  moves: List<Move> = [],                 // Those that haven't been taken back.
+  pub readonly dance: Dance,
+  pub readonly moves: List<Move> = [],    // Those that haven't been taken back.
   last_asides: Map<Guest, Text> = Map(),  // Kept so that guests don't repeat themselves.
 }
   // What has been danced and what's still previewed always make up the dance that was chosen.
   claim @ball.danced + @ball.upcoming == @dance.meetings()
 
-pub fn Session.new(dance: Dance) -> Session { Session { ball: Ball.new(dance), dance } }
+pub fn Session.new(dance: Dance) -> Session {
+  claim result.dance == dance and result.moves.is_empty() and comes_of(result.ball, result.moves)
+
+  Session { ball: Ball.new(dance), dance }
+}
 
 pub fn Session.begin(edit self) -> Page {
   var page = Page.new()
@@ -40,11 +44,30 @@ pub fn Session.answer(edit self, command: Command?) -> Page {
   require not @ball.is_over() or command?.is_second_thought() == true
 
   // Only speaking, waiting and going back move the dance.
+  spec left = (old @ball).upcoming.size
   spec goes_back = command is some(:back | :back_to(_))
   claim command is some(:say(_) | :wait(_) | :wait_to_end) or goes_back or @ball == old @ball
 
+  // A remark or a wait stands until it's taken back, and only what stands has been danced or heard.
+  spec stood = old @moves
+  claim @dance == old @dance
+  claim if comes_of(old @ball, stood) { comes_of(@ball, @moves) }
+  claim match command {
+    some(:say(remark)) => @moves == stood + [Move.say(remark)]
+    some(:wait(turns)) if turns <= left => @moves == stood + [Move.wait(turns)]
+    some(:wait_to_end) => @moves == stood + [Move.wait(left)]
+    some(:back) if not stood.is_empty() => @moves == stood[..stood.size - 1]
+    some(:back_to(turn)) if turn < (old @ball).turn() => @moves == made_before(stood, turn)
+    else => identical(@ball, old @ball) and @moves == stood
+  }
+
+  // Unless it's refused, going back always leaves some of the dance to be danced.
+  claim if goes_back and comes_of(old @ball, stood) { @ball == old @ball or not @ball.is_over() }
+
+  // A hint changes nothing at all.
+  claim if command is some(:hint | :hint_more) { identical(self, old self) }
+
   // Speaking and waiting take just their own turns, and a wait that's refused takes none.
-  spec left = (old @ball).upcoming.size
   claim goes_back
     or @ball.upcoming.size == match command {
       some(:say(remark)) => max(left - remark.pieces.size, 0)
@@ -109,8 +132,13 @@ fn Session.go_on(edit self, edit page: Page, move: Move) {
 
 // Dances the evening afresh with just the moves that are kept, so the rest can leave no trace.
 fn Session.go_back(edit self, edit page: Page, kept: [Move]) {
+  claim @dance == old @dance and @moves == kept and comes_of(@ball, kept)
+
   var afresh = Session.new(@dance), unseen = Page.new()
-  for move in kept {
+  for done, move in kept {
+    invariant afresh.dance == @dance and afresh.moves == kept[..done]
+    invariant comes_of(afresh.ball, afresh.moves)
+
     afresh.show_turn(edit unseen)  // A guest who murmured here won't say the same again.
     afresh.make(edit unseen, move)
   }
@@ -121,6 +149,8 @@ fn Session.go_back(edit self, edit page: Page, kept: [Move]) {
 }
 
 fn Session.make(edit self, edit page: Page, move: Move) {
+  claim if comes_of(old @ball, old @moves) { comes_of(@ball, @moves) }
+
   match move {
     :say(remark) => @say(edit page, remark)
     :wait(turns) => @wait(edit page, turns)
