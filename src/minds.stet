@@ -82,6 +82,57 @@ spec fn is_heard_in_full(snatch: Snatch) -> Bool {
     and every addressee in snatch.said_to { addressee is not none }
 }
 
+table subject(notion: Notion) -> Remark {
+  :engaged or :free                 => :deny
+  :her_letter or :bells_letter      => :explain
+  :loved or :trifled_with or :loves_another or :loves_nobody or :spurned => :love
+  :asked_to_stay or :dismissed      => :beg
+  :dacre_worthy or :dacre_mercenary => :vouch
+  :praised or :insulted             => :praise
+  :secret_kept or :threatened       => :secret
+}
+
+// How beliefs change, a snatch at a time. On each subject, the latest words that made sense count.
+pub spec fn comes_to_believe(owner: Guest, snatches: [Snatch], notion: Notion) -> Bool {
+  latest = snatches.last() else return false
+  earlier = snatches[..snatches.size - 1]
+  did = comes_to_believe(owner, earlier, notion)
+  knew = comes_to_believe(owner, earlier, :bells_letter)
+  acquitted = knew and comes_to_believe(owner, earlier, :free)
+  sense = plain_sense(owner, latest) else return did
+  match sense {
+    _ if subject(notion) != latest.remark => did
+    :her_letter if knew => did
+    :loved if owner == :ashby and not acquitted => notion == :trifled_with
+    else => notion == sense
+  }
+}
+
+// Of the declarations and pleas that made sense, the latest was a rebuff.
+pub spec fn ends_on_a_rebuff(owner: Guest, snatches: [Snatch]) -> Bool {
+  latest = snatches.last() else return false
+  if latest.remark is :love | :beg and plain_sense(owner, latest) is some(sense) {
+    return sense is :loves_another | :loves_nobody | :spurned | :dismissed
+  }
+
+  ends_on_a_rebuff(owner, snatches[..snatches.size - 1])
+}
+
+pub spec fn last_word_is_a_rebuff(beliefs: [Belief]) -> Bool {
+  latest = beliefs.last() else return false
+  if latest.snatch.remark is :love | :beg {
+    return latest.notion is :loves_another | :loves_nobody | :spurned | :dismissed
+  }
+
+  last_word_is_a_rebuff(beliefs[..beliefs.size - 1])
+}
+
+proof fn other_subjects_leave_a_rebuff(beliefs: [Belief], dropped: Remark) {
+  require dropped is not :love | :beg
+  claim last_word_is_a_rebuff(beliefs.filter(belief => belief.snatch.remark != dropped))
+    == last_word_is_a_rebuff(beliefs)
+}
+
 pub fn Mind.of(owner: Guest, snatches: [Snatch]) -> Mind {
   // Every belief rests on words that this guest caught, and that bear it out.
   claim result.owner == owner
@@ -111,8 +162,21 @@ pub fn Mind.of(owner: Guest, snatches: [Snatch]) -> Mind {
     }
   }
 
+  // Hints rely on these two, to foresee what a remark would change.
+  claim every notion: Notion {
+    result.believes(notion) == comes_to_believe(owner, snatches, notion)
+  }
+
+  claim last_word_is_a_rebuff(result.beliefs) == ends_on_a_rebuff(owner, snatches)
+
   var mind = Mind { owner }
   for done, snatch in snatches {
+    invariant every notion: Notion {
+      mind.believes(notion) == comes_to_believe(owner, snatches[..done], notion)
+    }
+
+    invariant last_word_is_a_rebuff(mind.beliefs) == ends_on_a_rebuff(owner, snatches[..done])
+    invariant every belief in mind.beliefs { subject(belief.notion) == belief.snatch.remark }
     invariant if mind.believes(:free) {
       any earlier in snatches[..done] { is_whole_denial(earlier) }
     }
@@ -123,6 +187,13 @@ pub fn Mind.of(owner: Guest, snatches: [Snatch]) -> Mind {
     invariant every belief in mind.beliefs { is_borne_out(owner, belief) }
 
     if mind.sense_of(snatch) is some(notion) and not mind.is_only_reminded_by(snatch) {
+      prove if snatch.remark is not :love | :beg {
+        last_word_is_a_rebuff(mind.beliefs.filter(belief => belief.snatch.remark != snatch.remark))
+          == last_word_is_a_rebuff(mind.beliefs)
+      } by {
+        other_subjects_leave_a_rebuff(mind.beliefs, snatch.remark)
+      }
+
       mind.beliefs.retain(belief => belief.snatch.remark != snatch.remark)
       mind.beliefs.push(Belief { notion, snatch })
     }

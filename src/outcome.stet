@@ -1,13 +1,14 @@
 // What each guest resolves to do, and what comes of it.
 import ./ball { Ball }
 import ./cast { Guest }
-import ./minds { Mind, gives_bell_away, is_declaration_to, is_whole_denial }
+import ./minds { Mind, gives_bell_away, is_declaration_to, is_whole_denial, last_word_is_a_rebuff }
 
 // What the Captain does in the morning.
 pub type Suit = proposes | stays | parts_friends | rebuffed | misunderstands
 
 // Of all that he takes to heart, he goes by the last.
 pub fn feels_rebuffed(captain: Mind) -> Bool {
+  claim result == last_word_is_a_rebuff(captain.beliefs)
   claim result == any at, belief in captain.beliefs {
     belief.snatch.remark is :love | :beg
       and belief.notion is :loves_another | :loves_nobody | :spurned | :dismissed

@@ -4,10 +4,15 @@ import ./ball { Ball }
 import ./cast { Guest }
 import ./dances { Meeting }
 import ./minds { Mind, Notion, plain_sense }
-import ./outcome { feels_rebuffed }
-import ./remarks { Remark, caught_by }
+import ./outcome { Outcome, feels_rebuffed }
+import ./remarks { Remark, Snatch, caught_by }
 
 pub type Goal = perfect_figure | proposal
+
+pub spec fn Goal.is_met_by(self, ending: Outcome) -> Bool {
+  ending.suit == :proposes
+    and (self == :proposal or (ending.romance == :blessed and ending.is_rid_of_curate))
+}
 
 data Captain { thinks_you_free: Bool, knows_secret: Bool, feels_loved: Bool, is_rebuffed: Bool }
 
@@ -122,6 +127,8 @@ fn sense(guest: Guest, remark: Remark, meetings: [Meeting]) -> Notion? {
 pub type Standing { captain: Captain, aunt: Aunt, curate: Curate }
 
 pub fn Standing.of(ball: Ball) -> Standing {
+  claim every goal: Goal { result.earns(goal) == goal.is_met_by(Outcome.of(ball)) }
+
   Standing {
     captain: Captain.of(ball.mind(:ashby)),
     aunt: Aunt.of(ball.mind(:crewe)),
@@ -143,4 +150,53 @@ pub fn Standing.earns(self, goal: Goal) -> Bool {
     :perfect_figure => @captain.proposes() and @aunt.blesses() and @curate.is_put_off()
     :proposal => @captain.proposes()
   }
+}
+
+// Nothing that a Standing leaves out can come to matter later.
+pub proof fn keeps_up(before: Ball, remark: Remark, meetings: [Meeting], after: Ball) {
+  require every guest: Guest {
+    if caught_by(guest, remark, meetings) is some(snatch) {
+      after.snatches(guest) == before.snatches(guest) + [snatch]
+    } else {
+      after.snatches(guest) == before.snatches(guest)
+    }
+  }
+
+  claim Standing.of(after) == Standing.of(before).after(Effect.of(remark, meetings))
+
+  if caught_by(:ashby, remark, meetings) is some(snatch) {
+    captain_keeps_up(before.snatches(:ashby), snatch, after.snatches(:ashby))
+  }
+
+  if caught_by(:crewe, remark, meetings) is some(snatch) {
+    aunt_keeps_up(before.snatches(:crewe), snatch, after.snatches(:crewe))
+  }
+
+  if caught_by(:eames, remark, meetings) is some(snatch) {
+    curate_keeps_up(before.snatches(:eames), snatch, after.snatches(:eames))
+  }
+}
+
+proof fn captain_keeps_up(before: List<Snatch>, snatch: Snatch, after: List<Snatch>) {
+  require after == before + [snatch]
+  claim Captain.of(Mind.of(:ashby, after))
+    == Captain.of(Mind.of(:ashby, before)).after(plain_sense(:ashby, snatch))
+
+  prove after[..after.size - 1] == before and after.last() == snatch
+}
+
+proof fn aunt_keeps_up(before: List<Snatch>, snatch: Snatch, after: List<Snatch>) {
+  require after == before + [snatch]
+  claim Aunt.of(Mind.of(:crewe, after))
+    == Aunt.of(Mind.of(:crewe, before)).after(plain_sense(:crewe, snatch))
+
+  prove after[..after.size - 1] == before and after.last() == snatch
+}
+
+proof fn curate_keeps_up(before: List<Snatch>, snatch: Snatch, after: List<Snatch>) {
+  require after == before + [snatch]
+  claim Curate.of(Mind.of(:eames, after))
+    == Curate.of(Mind.of(:eames, before)).after(plain_sense(:eames, snatch))
+
+  prove after[..after.size - 1] == before and after.last() == snatch
 }
