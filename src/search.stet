@@ -1,11 +1,18 @@
 // What can still be earned, over every way of finishing the dance.
+part proofs/search
+
 import ./ball { Ball }
 import ./dances { Meeting }
+import ./outcome { Outcome }
 import ./remarks { Remark }
-import ./standing { Effect, Goal, Standing }
+import ./standing { Effect, Goal, Standing, keeps_up }
 
 // A remark, and the turn at which to begin it.
 pub data Cue { remark: Remark, turn: Int }
+
+spec fn Cue.is_no_later_than(self, turn: Int, remark: Remark) -> Bool {
+  @turn < turn or (@turn == turn and Int(@remark) <= Int(remark))
+}
 
 pub type Prospect =
   | earned                                  // Silence from here on would do.
@@ -46,12 +53,6 @@ spec fn can_earn_by(
     )
 }
 
-proof fn silence_changes_nothing(goal: Goal, standing: Standing, meetings: [Meeting]) {
-  claim can_earn(goal, standing, meetings, 0) == standing.earns(goal)
-
-  if not meetings.is_empty() { silence_changes_nothing(goal, standing, meetings[1..]) }
-}
-
 spec fn is_fewest(best: Size?, goal: Goal, standing: Standing, meetings: [Meeting]) -> Bool {
   every remarks: Int {
     can_earn(goal, standing, meetings, remarks) == (best is some(fewest) and fewest <= remarks)
@@ -70,19 +71,38 @@ pub fn prospect(ball: Ball, goal: Goal) -> Prospect {
       and can_earn_by(goal, now, ball.upcoming[next.turn - ball.turn()..], count, next.remark)
   }
 
+  claim if result is :within_reach(count, next) {
+    every at in 0..ball.upcoming.size, remark: Remark {
+      if can_earn_by(goal, now, ball.upcoming[at..], count, remark) {
+        next.is_no_later_than(ball.turn() + at, remark)
+      }
+    }
+  }
+
   standing = Standing.of(ball)
   var search = Search.new(ball.upcoming, goal)
   remarks = search.fewest(0, standing) else return :out_of_reach
   proof silence_changes_nothing(goal, standing, ball.upcoming)
   if remarks == 0 { return :earned }
   for at in 0..ball.upcoming.size {
-    for remark in Remark.all {
+    invariant can_earn(goal, standing, ball.upcoming[at..], remarks)
+    invariant every earlier in 0..at, remark: Remark {
+      not can_earn_by(goal, standing, ball.upcoming[earlier..], remarks, remark)
+    }
+
+    proof waiting_opens_no_way(goal, standing, ball.upcoming, at)
+    for done, remark in Remark.all {
+      invariant every tried in Remark.all[..done] {
+        not can_earn_by(goal, standing, ball.upcoming[at..], remarks, tried)
+      }
+
       if search.fewest_after(at, standing, remark) == remarks - 1 {
         return :within_reach(remarks, Cue { remark, turn: ball.turn() + at })
       }
     }
   }
 
+  prove false  // So this panic is never reached.
   panic("a way with some remarks has a first")
 }
 
