@@ -41,8 +41,6 @@ fn play(dance: Dance) {
     invariant evening.dance == dance and comes_of(evening.ball, evening.moves)
 
     while not evening.ball.is_over() {
-      invariant evening.dance == dance and comes_of(evening.ball, evening.moves)
-
       print(session.prompt())
       command = read_command(edit input)
       print(evening.answer(command))
@@ -96,7 +94,6 @@ fn pause(edit input: io.Reader, edit evening: Session, prompt: Str) -> PauseEnd 
   claim if succeeds and result != :went_back { evening.ball == (old evening).ball }
 
   while evening.ball.is_over() {
-    invariant evening.dance == (old evening).dance and comes_of(evening.ball, evening.moves)
     invariant if evening.ball.is_over() { evening.ball == (old evening).ball }
 
     Console.print("\n{prompt}")

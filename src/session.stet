@@ -135,10 +135,7 @@ fn Session.go_back(edit self, edit page: Page, kept: [Move]) {
   claim @dance == old @dance and @moves == kept and comes_of(@ball, kept)
 
   var afresh = Session.new(@dance), unseen = Page.new()
-  for done, move in kept {
-    invariant afresh.dance == @dance and afresh.moves == kept[..done]
-    invariant comes_of(afresh.ball, afresh.moves)
-
+  for move in kept {
     afresh.show_turn(edit unseen)  // A guest who murmured here won't say the same again.
     afresh.make(edit unseen, move)
   }

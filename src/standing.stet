@@ -181,22 +181,16 @@ proof fn captain_keeps_up(before: List<Snatch>, snatch: Snatch, after: List<Snat
   require after == before + [snatch]
   claim Captain.of(Mind.of(:ashby, after))
     == Captain.of(Mind.of(:ashby, before)).after(plain_sense(:ashby, snatch))
-
-  prove after[..after.size - 1] == before and after.last() == snatch
 }
 
 proof fn aunt_keeps_up(before: List<Snatch>, snatch: Snatch, after: List<Snatch>) {
   require after == before + [snatch]
   claim Aunt.of(Mind.of(:crewe, after))
     == Aunt.of(Mind.of(:crewe, before)).after(plain_sense(:crewe, snatch))
-
-  prove after[..after.size - 1] == before and after.last() == snatch
 }
 
 proof fn curate_keeps_up(before: List<Snatch>, snatch: Snatch, after: List<Snatch>) {
   require after == before + [snatch]
   claim Curate.of(Mind.of(:eames, after))
     == Curate.of(Mind.of(:eames, before)).after(plain_sense(:eames, snatch))
-
-  prove after[..after.size - 1] == before and after.last() == snatch
 }

@@ -44,9 +44,7 @@ pub fn no_play_beats_it(ball: Ball, goal: Goal, choices: [Remark?]) -> ProofOnly
         }
       }
     } else {
-      spec ready = played
       keep_silent(edit played)
-      proof waiting_opens_no_way(goal, Standing.of(ready), ready.upcoming, 1)
     }
   }
 
@@ -86,7 +84,6 @@ pub fn following_it_wins(take ball: Ball, goal: Goal) -> ProofOnly<Bool> {
     invariant can_earn(goal, Standing.of(ball), ball.upcoming, left)
     invariant not can_earn(goal, Standing.of(ball), ball.upcoming, left - 1)
 
-    proof silence_changes_nothing(goal, Standing.of(ball), ball.upcoming)
     :within_reach(count, next) = prospect(ball, goal) else return proof_only(false)
     prove count == left
     spec asked = ball
@@ -101,18 +98,12 @@ pub fn following_it_wins(take ball: Ball, goal: Goal) -> ProofOnly<Bool> {
     proof waiting_opens_no_way(goal, Standing.of(asked), asked.upcoming, next.turn - asked.turn())
     spec ready = ball
     speak(edit ball, next.remark)
-    prove can_earn_by(goal, Standing.of(ready), ready.upcoming, left, next.remark)
-    prove not can_earn(goal, Standing.of(ready), ready.upcoming, left - 1)
     prove not can_earn_by(goal, Standing.of(ready), ready.upcoming, left - 1, next.remark)
     left -= 1
   }
 
   proof silence_changes_nothing(goal, Standing.of(ball), ball.upcoming)
-  while not ball.is_over() {
-    invariant Standing.of(ball).earns(goal)
-
-    keep_silent(edit ball)
-  }
+  while not ball.is_over() { keep_silent(edit ball) }
 
   proof_only(goal.is_met_by(Outcome.of(ball)))
 }
