@@ -26,12 +26,18 @@ line, on a terminal that shows UTF-8 and is at least 80 columns wide:
 | `3` or `love` | begin that remark, which takes a turn for each piece |
 | `try 3` | see who would catch what, without saying it |
 | `wait`, `wait 4`, `wait all` | dance in silence |
+| `back` or `undo` | take back your latest remark or wait |
+| `back to 7` | return to the start of turn 7, or of a sentence that was still running then |
+| `hint` | learn how few remarks would earn a perfect figure, or when it was last within reach |
+| `hint more` | the same, with the next of those remarks and the turn to begin it |
 | `card` | preview all the rest of the dance |
 | `remarks`, `people`, `look` | see what you can say, who is who, or this turn again |
 | `help` | read your aims, and the rules of hearing |
 | `quit` | go home without the letters |
 
 To see the accident above, type `wait` and then `deny`. Not every broken sentence is an accident.
+
+You can still go back, or ask for a hint, before each letter and after the epilogue.
 
 ## What's proved
 - **The floor.** Every step of every figure leaves exactly one dancer in each place, and nobody
@@ -53,7 +59,20 @@ To see the accident above, type `wait` and then `deny`. Not every broken sentenc
   has the right pieces, and that it's your partner who murmurs as you wait, are only tested.
 - **Time.** A sentence takes a turn for each piece, until it or the dance ends, and `wait` takes
   just the turns asked for. No other command takes any, and nor does a refused `wait` or a line that
-  isn't understood. Working out which command a line means is only tested.
+  isn't understood. Only going back gives any back. Working out which command a line means is only
+  tested.
+- **Going back.** `back` takes back just the latest remark or wait. `back to` keeps all that came
+  before that turn, or before a sentence that was running then. Afterward, the turn and all that
+  each guest has caught are just what the remaining remarks and waits would give. So nothing that
+  was taken back can reach a gesture, a letter, the ending or the words of a murmur. Whether a
+  murmur is made or is left out as a repeat, and the reply that names the turn, are only tested.
+- **Hints.** A hint changes nothing, and the search behind it is exact, both for a perfect figure
+  and for the Captain's proposal. If it finds a way, then beginning each next remark at its turn
+  gets there in just the number promised. No play takes fewer, or takes as few and begins earlier
+  or with a lower-numbered remark. If it finds none, no play gets there. Here a perfect figure means
+  that the Captain proposes, Lady Crewe hears the secret from you and consents, and Mr. Eames is put
+  off. That this earns the verdict of that name, finding the turn when it was last within reach,
+  and putting the search's answer into words, are only tested.
 - **The endings.** They follow from what the guests believe, by the rules in NOTES.md. The Captain
   never proposes unless he himself caught your whole denial, Miss Bell's name in your explanation,
   and after both, a declaration that ended while he had your hand. Miss Bell marries just when her
@@ -75,13 +94,17 @@ These are tried in every case:
 - No gesture touches you, unless that guest has your hand as the sentence ends.
 - No gesture has a word such as "first" or "never", which a repeat would make untrue.
 - The epilogue's words for each ending.
-- Each dance can reach the happiest ending, and silence doesn't. The solutions are in
-  src/outcome.tests and test/run.sh, so don't look there before you play.
+- Each dance can reach the happiest ending, and silence doesn't. The solutions are in the tests,
+  so don't look there before you play.
 
 These are tried on examples or on generated games:
 - All that's printed after the opening page agrees with a plain model, src/model.tests, that learns
   who hears from the printed card. It plays each remark at each turn of each dance, and longer
-  games.
+  games, with going back and hints at any prompt.
+- A detour that's taken back changes nothing that's printed later.
+- Typing what the hints say, including going back to the turn that one names, ends in "A perfect
+  figure". Late in a dance, the search agrees with dancing every way of finishing it.
+- A hint that looks back over a whole evening comes within a second.
 - A guest goes by the latest words on each subject, and wonders at the latest scrap.
 - The two lovers apart, a letter alludes to Miss Bell's secret just when its writer caught her name
   with more of the explanation. This goes by a list of the words that the guests use of her.
