@@ -1,7 +1,12 @@
 # Notes
 
 ## Open questions
-None.
+- **Should `--turns` allow a dance that's too short to be won?** The ticket for it refuses only
+  values below 1 or above the dance's length. But no play earns a perfect figure in fewer than 18
+  turns of Haste to the Wedding, 15 of My Lady's Displeasure or 19 of The Magpie, and rule 5 says
+  that every dance can be won. The ticket doesn't name that rule, so it stands, and those lengths
+  are refused too. To allow them, rule 5 would have to be about whole dances only, and `hint` would
+  need new words for a perfect figure, or a Captain, that was never within reach.
 
 ## Rules that must always hold
 1. Every figure leaves exactly one dancer in each place. Nobody is lost or doubled.
@@ -19,6 +24,9 @@ None.
     gesture, murmur, letter or verdict shows a trace of it.
 12. A hint never lies. Following `hint more` ends in a perfect figure, and no play can earn what a
     hint has put out of reach.
+13. Up to its last turn, a shortened dance is the same dance, with the same floors, partners and
+    hearers.
+14. Nothing is shown, heard or hinted of a turn after the last, even after going back.
 
 ## Other rules
 - Guests respond when a sentence ends, with a gesture, and only the one who then has the player's
@@ -53,6 +61,12 @@ None.
   threatened.
 - While Miss Bell's secret is safe, the player goes on carrying the letters, unless Mr. Dacre
   believes that she is engaged to him or loves him. That doesn't change the epilogue's verdict.
+- With `--turns 18`, the dance ends after turn 18, even in the middle of a figure, and just as a
+  whole dance ends. The headings, the card, `try`, waiting, going back and hints all go by the
+  shorter dance. Giving the full length is the same as leaving the option out.
+- `--turns` is a wrong option unless it's a whole number, no more than the dance has, and enough for
+  a perfect figure (rule 5). The game then prints only one line, on standard error, which names the
+  option. For a number that the dance doesn't allow, that line gives the ones that it does.
 - A `wait` for more turns than are left is refused. An empty line shows the turn again.
 - `back` takes back the latest remark or wait that still stands, however many turns it took.
   `back to 7` returns to the start of turn 7, or to the start of a sentence that was still running
