@@ -1,6 +1,6 @@
 // The dance in progress: what's still to be danced, and what the player has said so far.
 import ./cast { Guest }
-import ./dances { Dance, Meeting }
+import ./dances { Meeting, Programme }
 import ./hearing { hears }
 import ./minds { Mind }
 import ./remarks { Remark, Snatch, caught_by }
@@ -21,11 +21,11 @@ pub type Ball {
   // Whatever the player does, meetings only pass from the preview to the floor, in order.
   claim every method { @danced + @upcoming == old @danced + old @upcoming }
 
-pub fn Ball.new(dance: Dance) -> Ball {
-  claim result.upcoming == dance.meetings() and result.danced.is_empty()
+pub fn Ball.new(programme: Programme) -> Ball {
+  claim result.upcoming == programme.meetings() and result.danced.is_empty()
   claim every guest: Guest { result.snatches(guest).is_empty() }
 
-  Ball { upcoming: dance.meetings() }
+  Ball { upcoming: programme.meetings() }
 }
 
 pub fn Ball.is_over(self) -> Bool { @upcoming.is_empty() }

@@ -1,6 +1,8 @@
+import ./dances { Dance }
+
 // In a list of choices, none stands for a turn of silence.
 test "whatever is said, the dance goes as it was previewed" (dance: Dance, choices: List<Remark?>) {
-  var ball = Ball.new(dance), met = List<Guest>()
+  var ball = Ball.new(dance.in_full()), met = List<Guest>()
   previewed = ball.upcoming.map(meeting => meeting.partner())
   for choice in choices {
     if ball.is_over() { break }
@@ -12,7 +14,7 @@ test "whatever is said, the dance goes as it was previewed" (dance: Dance, choic
 }
 
 test "a sentence begun to Mr. Eames is finished to the Captain" {
-  var ball = Ball.new(:haste)
+  var ball = Ball.new(Dance.haste.in_full())
   _ = ball.wait()
   _ = ball.say(:deny)
   expect ball.snatches(:eames).map(snatch => snatch.quoted()) == ["“It is quite untrue that …”"]
@@ -21,7 +23,7 @@ test "a sentence begun to Mr. Eames is finished to the Captain" {
 }
 
 test "the end of the dance cuts a sentence short" {
-  var ball = Ball.new(each(Dance.all))
+  var ball = Ball.new(each(Dance.all).in_full())
   while ball.upcoming.size > 1 { _ = ball.wait() }
   expect ball.say(:explain).meetings.size == 1
   expect ball.is_over()

@@ -81,3 +81,10 @@ pub fn Dance.meetings(self) -> List<Meeting> {
 
   meetings
 }
+
+// A dance, and the turn after which the fiddles stop.
+pub data Programme { dance: Dance, last_turn: Int } where 1 <= last_turn <= dance.meetings().size
+
+pub fn Dance.in_full(self) -> Programme { Programme { dance: self, last_turn: @meetings().size } }
+
+pub fn Programme.meetings(self) -> List<Meeting> { copy @dance.meetings()[..@last_turn] }

@@ -12,3 +12,12 @@ test "every figure is called in some dance" {
   figure = each(Figure.all)
   expect Dance.all.any(dance => dance.meetings().any(meeting => meeting.figure == figure))
 }
+
+test "a shortened dance is the start of the whole one" {
+  dance = each(Dance.all)
+  whole = dance.meetings()
+  expect dance.in_full().meetings() == whole
+  for last_turn in 1..=whole.size {
+    expect Programme { dance, last_turn }.meetings() == whole.first_items(last_turn)
+  }
+}

@@ -46,7 +46,7 @@ pub fn differences(guest: Guest, lines: [Text], file: [u8]) -> List<Text> {
 
 // Dances until the choices or the turns run out. A choice of none stands for a turn of silence.
 pub fn play_choices(dance: Dance, choices: [Remark?]) -> Ball {
-  var ball = Ball.new(dance)
+  var ball = Ball.new(dance.in_full())
   for choice in choices {
     if ball.is_over() { break }
     if choice is some(remark) { _ = ball.say(remark) } else { _ = ball.wait() }
@@ -57,7 +57,7 @@ pub fn play_choices(dance: Dance, choices: [Remark?]) -> Ball {
 
 // Plays a whole dance, beginning each remark at its turn, and otherwise keeping silent.
 pub fn play(dance: Dance, plan: [(Int, Remark)]) -> Ball {
-  var ball = Ball.new(dance)
+  var ball = Ball.new(dance.in_full())
   for (turn, remark) in plan {
     while ball.turn() < turn { _ = ball.wait() }
     expect ball.turn() == turn

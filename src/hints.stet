@@ -1,5 +1,5 @@
 // What the player is told on asking for a hint.
-import ./dances { Dance }
+import ./dances { Programme }
 import ./moves { Move, ball_after, made_before }
 import ./search { prospect }
 import ./standing { Goal }
@@ -7,8 +7,8 @@ import ./standing { Goal }
 pub type Detail = brief | with_next_remark
 
 // `moves` are those that have been made so far.
-pub fn hint(dance: Dance, moves: [Move], detail: Detail) -> Text {
-  ball = ball_after(dance, moves)
+pub fn hint(programme: Programme, moves: [Move], detail: Detail) -> Text {
+  ball = ball_after(programme, moves)
   match prospect(ball, :perfect_figure) {
     :earned => "Nothing more need be said for a perfect figure."
     :within_reach(remarks, next) => {
@@ -18,21 +18,21 @@ pub fn hint(dance: Dance, moves: [Move], detail: Detail) -> Text {
     }
     :out_of_reach => {
       captain = if prospect(ball, :proposal) == :out_of_reach {
-        "The Captain was last within reach at turn {last_chance(dance, moves, :proposal)}."
+        "The Captain was last within reach at turn {last_chance(programme, moves, :proposal)}."
       } else {
         "The Captain is not lost."
       }
 
-      turn = last_chance(dance, moves, :perfect_figure)
+      turn = last_chance(programme, moves, :perfect_figure)
       "A perfect figure was last within reach at turn {turn}. {captain}"
     }
   }
 }
 
 // Returns the latest turn that the player can go back to, and still earn the goal.
-fn last_chance(dance: Dance, moves: [Move], goal: Goal) -> Int {
-  for turn in reverse 1..ball_after(dance, moves).turn() {
-    ball = ball_after(dance, made_before(moves, turn))
+fn last_chance(programme: Programme, moves: [Move], goal: Goal) -> Int {
+  for turn in reverse 1..ball_after(programme, moves).turn() {
+    ball = ball_after(programme, made_before(moves, turn))
     if prospect(ball, goal) != :out_of_reach { return ball.turn() }
   }
 

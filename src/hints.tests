@@ -1,15 +1,17 @@
-fn more(dance: Dance, moves: [Move]) -> Text { hint(dance, moves, :with_next_remark) }
+import ./dances { Dance }
+
+fn more(dance: Dance, moves: [Move]) -> Text { hint(dance.in_full(), moves, :with_next_remark) }
 
 test "hints in My Lady's Displeasure, which two silent turns can spoil" {
   in_reach = "A perfect figure is within reach, in 4 more remarks."
-  expect hint(:aunt, [], :brief) == in_reach
+  expect hint(Dance.aunt.in_full(), [], :brief) == in_reach
   expect more(:aunt, []) == "{in_reach} Begin vouch at turn 1."
   expect more(:aunt, [:wait(1)]) == "{in_reach} Begin secret at turn 2."
 
   lost = "A perfect figure was last within reach at turn 2."
   detail = each(Detail.all)
-  expect hint(:aunt, [:wait(2)], detail) == "{lost} The Captain is not lost."
-  expect hint(:aunt, each([:wait(2), :wait(8), :say(:explain)], [:wait(21)]), detail)
+  expect hint(Dance.aunt.in_full(), [:wait(2)], detail) == "{lost} The Captain is not lost."
+  expect hint(Dance.aunt.in_full(), each([:wait(2), :wait(8), :say(:explain)], [:wait(21)]), detail)
     == "{lost} The Captain was last within reach at turn 11."
 }
 
@@ -41,4 +43,12 @@ test "a sentence that the dance cuts short can still be looked back from" {
 test "a Captain who is already won isn't lost, though the dance is over" {
   discreet: List<Move> = [:wait(8), :say(:explain), :say(:deny), :wait(3), :say(:love), :wait(4)]
   expect more(:haste, discreet).ends_with(". The Captain is not lost.")
+}
+
+test "hints go by a shortened dance, in which the old way may no longer fit" {
+  expect more(:haste, []).contains("in 4 more remarks.")
+  expect hint(Programme { dance: :haste, last_turn: 18 }, [], :brief).contains("in 5 more remarks.")
+  expect hint(Programme { dance: :magpie, last_turn: 20 }, [:wait(20)], :brief)
+    == "A perfect figure was last within reach at turn 3. "
+      + "The Captain was last within reach at turn 4."
 }

@@ -36,7 +36,7 @@ test "a letter is the same as if all that its writer couldn't hear had been left
   choices: List<Remark?>,
   writer: Guest,
 ) {
-  var ball = Ball.new(dance), quieter = Ball.new(dance)
+  var ball = Ball.new(dance.in_full()), quieter = Ball.new(dance.in_full())
   for choice in choices {
     if ball.is_over() { break }
     if choice is some(remark) {

@@ -4,7 +4,7 @@ import io
 import ./ball { Ball }
 import ./cast { Guest }
 import ./commands { Command }
-import ./dances { Dance }
+import ./dances { Dance, Programme }
 import ./morning
 import ./moves { comes_of }
 import ./outcome { Outcome }
@@ -28,17 +28,17 @@ fn read_command(edit input: io.Reader) -> Command? {
   commands.parse(line.utf8_lossy())
 }
 
-fn play(dance: Dance) {
-  // The letters come only after the whole of the chosen dance.
-  claim before read_post(_, evening, _) { evening.ball.danced == dance.meetings() }
+fn play(programme: Programme) {
+  // The letters come only after every turn of the programme, and no other is danced.
+  claim before read_post(_, evening, _) { evening.ball.danced == programme.meetings() }
 
   // Their writers have caught only the remarks that still stand.
   claim before read_post(_, evening, _) { comes_of(evening.ball, evening.moves) }
 
-  var input = io.stdin(), evening = Session.new(dance)
+  var input = io.stdin(), evening = Session.new(programme)
   print(evening.begin())
   loop {
-    invariant evening.dance == dance and comes_of(evening.ball, evening.moves)
+    invariant evening.programme == programme and comes_of(evening.ball, evening.moves)
 
     while not evening.ball.is_over() {
       print(session.prompt())
@@ -47,7 +47,7 @@ fn play(dance: Dance) {
       if command == :quit { return }
     }
 
-    read_post(edit input, edit evening, dance)
+    read_post(edit input, edit evening, programme.dance)
     if evening.ball.is_over() { return }  // Otherwise the player has gone back.
   }
 }
@@ -57,7 +57,7 @@ fn play(dance: Dance) {
 fn read_post(edit input: io.Reader, edit evening: Session, dance: Dance) {
   require evening.ball.is_over()
   proved require comes_of(evening.ball, evening.moves)
-  claim evening.dance == (old evening).dance and comes_of(evening.ball, evening.moves)
+  claim evening.programme == (old evening).programme and comes_of(evening.ball, evening.moves)
 
   // The letters and the epilogue are all about the same evening.
   claim before morning.open_letter(ball, _) { ball == (old evening).ball }
@@ -90,7 +90,7 @@ type PauseEnd = went_back | quit | input_ended | other_line
 fn pause(edit input: io.Reader, edit evening: Session, prompt: Str) -> PauseEnd {
   require evening.ball.is_over()
   proved require comes_of(evening.ball, evening.moves)
-  claim evening.dance == (old evening).dance and comes_of(evening.ball, evening.moves)
+  claim evening.programme == (old evening).programme and comes_of(evening.ball, evening.moves)
   claim if succeeds and result != :went_back { evening.ball == (old evening).ball }
 
   while evening.ball.is_over() {
@@ -110,6 +110,6 @@ fn pause(edit input: io.Reader, edit evening: Session, prompt: Str) -> PauseEnd 
 
 fn main() -> u8 {
   options = cli.read<Options>("figures") catch e { return cli.report(e) }
-  play(options.dance) catch e { return io.report(2, "figures: {e}") }
+  play(options.dance.in_full()) catch e { return io.report(2, "figures: {e}") }
   0
 }

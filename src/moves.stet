@@ -2,7 +2,7 @@
 import ./ball { Ball }
 import ./cast { Guest }
 import ./commands { Turns }
-import ./dances { Dance, Meeting }
+import ./dances { Meeting, Programme }
 import ./remarks { Remark, Snatch, caught_by }
 
 pub type Move = say(Remark) | wait(Turns)
@@ -44,12 +44,12 @@ pub spec fn comes_of(ball: Ball, moves: [Move]) -> Bool {
     }
 }
 
-pub fn ball_after(dance: Dance, moves: [Move]) -> Ball {
-  claim result.danced + result.upcoming == dance.meetings() and comes_of(result, moves)
+pub fn ball_after(programme: Programme, moves: [Move]) -> Ball {
+  claim result.danced + result.upcoming == programme.meetings() and comes_of(result, moves)
 
-  var ball = Ball.new(dance)
+  var ball = Ball.new(programme)
   for done, move in moves {
-    invariant ball.danced + ball.upcoming == dance.meetings() and comes_of(ball, moves[..done])
+    invariant ball.danced + ball.upcoming == programme.meetings() and comes_of(ball, moves[..done])
 
     match move {
       :say(remark) => _ = ball.say(remark)

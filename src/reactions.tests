@@ -1,8 +1,9 @@
+import ./dances { Dance }
 import ./helpers { differences, hearings, histories, mind, snatch }
 import ./remarks { Remark }
 
 fn gesture(guest: Guest, turn: Int, remark: Remark) -> Text? {
-  var ball = Ball.new(:haste)
+  var ball = Ball.new(Dance.haste.in_full())
   while ball.turn() < turn { _ = ball.wait() }
   reaction(ball, ball.rehearse(remark), guest)?.gesture
 }

@@ -5,7 +5,7 @@ import ./session { Session }
 
 // Keeps silent through a dance, and returns what's printed as each turn begins.
 pub fn printed_turns(dance: Dance) -> List<List<Text>> {
-  var evening = Session.new(dance)
+  var evening = Session.new(dance.in_full())
   var turns: List<List<Text>> = [evening.begin().lines]
   while evening.ball.upcoming.size > 1 { turns.push(evening.answer(:wait(1)).lines) }
   turns

@@ -1,5 +1,7 @@
+import ./dances { Dance }
+
 fn ball_at(turn: Int) -> Ball {
-  var ball = Ball.new(:haste)
+  var ball = Ball.new(Dance.haste.in_full())
   while ball.turn() < turn { _ = ball.wait() }
   ball
 }

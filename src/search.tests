@@ -51,7 +51,8 @@ fn follow(edit ball: Ball, goal: Goal, turns_left: Int = 0) -> Int {
 test "each dance can be won from its first turn, and not by silence" {
   (dance, remarks, remark, turn) =
     each((Dance.haste, 4, Remark.secret, 1), (:aunt, 4, :vouch, 1), (:magpie, 5, :vouch, 1))
-  expect prospect(Ball.new(dance), :perfect_figure) == :within_reach(remarks, Cue { remark, turn })
+  expect prospect(Ball.new(dance.in_full()), :perfect_figure)
+    == :within_reach(remarks, Cue { remark, turn })
 }
 
 test "after any one remark, following the search earns the goal in the remarks promised" {
@@ -65,7 +66,7 @@ test "after any one remark, following the search earns the goal in the remarks p
 
 test "late in a good evening, with or without a slip, the search agrees with trying every way" {
   (dance, goal) = (each(Dance.all), each(Goal.all))
-  var ball = Ball.new(dance)
+  var ball = Ball.new(dance.in_full())
   _ = follow(edit ball, goal, turns_left: 8)
   if each(Remark.all.map(remark => some(remark)) + [none]) is some(slip) { _ = ball.say(slip) }
   _ = follow(edit ball, goal, turns_left: 6)

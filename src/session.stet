@@ -3,7 +3,7 @@ import ./asides { aside }
 import ./ball { Ball }
 import ./cast { Guest }
 import ./commands { Command, Turns }
-import ./dances { Dance }
+import ./dances { Programme }
 import ./hints { hint }
 import ./minds { Mind, is_whole }
 import ./moves { Move, comes_of, made_before }
@@ -17,22 +17,24 @@ const preview_turns = 6
 
 pub type Session {
   pub readonly ball: Ball,
-  pub readonly dance: Dance,
+  pub readonly programme: Programme,
   pub readonly moves: List<Move> = [],    // Those that haven't been taken back.
   last_asides: Map<Guest, Text> = Map(),  // Kept so that guests don't repeat themselves.
 }
   // What has been danced and what's still previewed always make up the dance that was chosen.
-  claim @ball.danced + @ball.upcoming == @dance.meetings()
+  claim @ball.danced + @ball.upcoming == @programme.meetings()
 
-pub fn Session.new(dance: Dance) -> Session {
-  claim result.dance == dance and result.moves.is_empty() and comes_of(result.ball, result.moves)
+pub fn Session.new(programme: Programme) -> Session {
+  claim result.programme == programme
+    and result.moves.is_empty()
+    and comes_of(result.ball, result.moves)
 
-  Session { ball: Ball.new(dance), dance }
+  Session { ball: Ball.new(programme), programme }
 }
 
 pub fn Session.begin(edit self) -> Page {
   var page = Page.new()
-  story.introduce(edit page, @dance)
+  story.introduce(edit page, @programme.dance)
   page.paragraph("You have these remarks ready. Type people to learn who is who, or help.")
   screen.list_remarks(edit page)
   @show_turn(edit page)
@@ -50,7 +52,7 @@ pub fn Session.answer(edit self, command: Command?) -> Page {
 
   // A remark or a wait stands until it's taken back, and only what stands has been danced or heard.
   spec stood = old @moves
-  claim @dance == old @dance
+  claim @programme == old @programme
   claim if comes_of(old @ball, stood) { comes_of(@ball, @moves) }
   claim match command {
     some(:say(remark)) => @moves == stood + [Move.say(remark)]
@@ -98,8 +100,8 @@ pub fn Session.answer(edit self, command: Command?) -> Page {
     some(:back) => @go_back(edit page, copy @moves[..@moves.size - 1])
     some(:back_to(turn)) if turn < @ball.turn() => @go_back(edit page, made_before(@moves, turn))
     some(:back_to(turn)) => page.paragraph("You have not danced turn {turn}.")
-    some(:hint) => page.paragraph(hint(@dance, @moves, :brief))
-    some(:hint_more) => page.paragraph(hint(@dance, @moves, :with_next_remark))
+    some(:hint) => page.paragraph(hint(@programme, @moves, :brief))
+    some(:hint_more) => page.paragraph(hint(@programme, @moves, :with_next_remark))
     some(:rehearse(remark)) => screen.draw_rehearsal(edit page, @ball.rehearse(remark))
     some(:look) => @show_turn(edit page)
     some(:card) => screen.draw_card(edit page, @ball, @ball.upcoming.size)
@@ -132,9 +134,9 @@ fn Session.go_on(edit self, edit page: Page, move: Move) {
 
 // Dances the evening afresh with just the moves that are kept, so the rest can leave no trace.
 fn Session.go_back(edit self, edit page: Page, kept: [Move]) {
-  claim @dance == old @dance and @moves == kept and comes_of(@ball, kept)
+  claim @programme == old @programme and @moves == kept and comes_of(@ball, kept)
 
-  var afresh = Session.new(@dance), unseen = Page.new()
+  var afresh = Session.new(@programme), unseen = Page.new()
   for move in kept {
     afresh.show_turn(edit unseen)  // A guest who murmured here won't say the same again.
     afresh.make(edit unseen, move)

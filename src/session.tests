@@ -1,4 +1,5 @@
 import ./commands
+import ./dances { Dance }
 import ./figures { Step }
 import ./floor { Floor }
 import ./morning { epilogue }
@@ -11,7 +12,7 @@ fn reply(edit evening: Session, command: Command) -> Text {
 }
 
 test "the Captain's replies follow what he has heard, and he doesn't repeat himself" {
-  var evening = Session.new(:haste)
+  var evening = Session.new(Dance.haste.in_full())
   expect reply(edit evening, :wait(2)).contains("Captain Ashby murmurs, “I understand that I am")
   _ = reply(edit evening, :wait(1))
   _ = reply(edit evening, :say(:deny))
@@ -24,7 +25,7 @@ test "only speaking and waiting take time, and no line is too wide" (
   dance: Dance,
   typed: List<Command?>,
 ) {
-  var evening = Session.new(dance)
+  var evening = Session.new(dance.in_full())
   expect evening.begin().lines.all(line => line.char_count() <= 80)
   for command in typed {
     if evening.ball.is_over() { break }
@@ -50,7 +51,7 @@ test "the printed card names the partners who are then printed, turn by turn" (
   dance: Dance,
   choices: List<Remark?>,
 ) {
-  var evening = Session.new(dance), printed = List<Text>()
+  var evening = Session.new(dance.in_full()), printed = List<Text>()
   card = evening.answer(:card).lines[2..].map(named_guest)
   for choice in choices {
     if evening.ball.is_over() { break }
@@ -90,7 +91,7 @@ test "each printed floor has all eight dancers, where the printed call sends the
 
 test "each turn's heading, floor and card keep the promises of the opening card" {
   dance = each(Dance.all)
-  var evening = Session.new(dance)
+  var evening = Session.new(dance.in_full())
   promised = read_card(evening.answer(:card).lines)
   turns = printed_turns(dance)
   expect turns.size == promised.size
@@ -128,7 +129,7 @@ test "the card lists just those whom the help page says can overhear, from where
 }
 
 test "the card, asked for at any turn, is the rest of the opening card" {
-  var evening = Session.new(each(Dance.all))
+  var evening = Session.new(each(Dance.all).in_full())
   promised = read_card(evening.answer(:card).lines)
   for at in 0..promised.size {
     expect read_card(evening.answer(:card).lines) == promised[at..]
@@ -138,7 +139,7 @@ test "the card, asked for at any turn, is the rest of the opening card" {
 
 test "each remark is listed and offered by the number that says it" {
   remark = each(Remark.all)
-  var evening = Session.new(:haste)
+  var evening = Session.new(Dance.haste.in_full())
   listed = evening.answer(:remarks).lines
   line =
     listed.first_where(line => line.ends_with(remark.pieces.join(" / "))) else panic("unlisted")
@@ -148,14 +149,14 @@ test "each remark is listed and offered by the number that says it" {
 }
 
 test "the prompt and help offer going back and hints" {
-  var evening = Session.new(:haste)
+  var evening = Session.new(Dance.haste.in_full())
   expect prompt().lines[2] == "Or: try N, wait, back, hint, card, remarks, people, help, quit"
   expect reply(edit evening, :help)
     .contains("\n  {each("back", "back to 7", "hint", "hint more")}  ")
 }
 
 test "help and people show their own pages" {
-  var evening = Session.new(:haste)
+  var evening = Session.new(Dance.haste.in_full())
   expect reply(edit evening, :help).contains("Your [partner] always hears you.")
   expect reply(edit evening, :people).contains("General Gore   Deaf since the artillery.")
 }
@@ -172,7 +173,7 @@ fn turn_shown(reply: Str) -> Str {
 }
 
 test "back takes back one remark or wait at a time, and shows the turn as it first was" {
-  var evening = Session.new(:haste)
+  var evening = Session.new(Dance.haste.in_full())
   first = turn_shown(evening.begin().lines.join("\n"))
   second = turn_shown(reply_after(edit evening, ["wait"]))
   expect second.contains("Mr. Eames murmurs")
@@ -184,7 +185,7 @@ test "back takes back one remark or wait at a time, and shows the turn as it fir
 }
 
 test "back to cuts a wait short, and takes a sentence back whole" {
-  var evening = Session.new(:haste)
+  var evening = Session.new(Dance.haste.in_full())
   _ = evening.begin()
   ninth = reply_after(edit evening, ["wait 3", "explain", "wait 4", "back to 9"])
   expect ninth.contains("are back at turn 9.") and ninth.contains("Miss Bell murmurs")
@@ -197,7 +198,7 @@ test "back to cuts a wait short, and takes a sentence back whole" {
 }
 
 test "back passes over whatever took no time" {
-  var evening = Session.new(:haste)
+  var evening = Session.new(Dance.haste.in_full())
   expect reply_after(edit evening, ["wait 15", "explain", "try love", "wait 9", "", "x", "back"])
     .contains("are back at turn 16.")
 }
@@ -207,7 +208,7 @@ test "a detour that's taken back leaves no trace in anything that's printed late
   dance: Dance,
   choices: List<(Remark?, Remark?)>,
 ) {
-  var straight = Session.new(dance), wavering = Session.new(dance)
+  var straight = Session.new(dance.in_full()), wavering = Session.new(dance.in_full())
   expect straight.begin() == wavering.begin()
   for (detour, choice) in choices {
     if straight.ball.upcoming.size <= 6 { break }
@@ -222,7 +223,7 @@ test "a detour that's taken back leaves no trace in anything that's printed late
 }
 
 test "a hint is one wrapped paragraph, follows going back and changes nothing" {
-  var evening = Session.new(:aunt)
+  var evening = Session.new(Dance.aunt.in_full())
   _ = reply_after(edit evening, ["wait 2", "wait 8", "explain"])
   before = copy evening
   expect reply_after(edit evening, [each("hint", "hint more")])
@@ -235,7 +236,7 @@ test "a hint is one wrapped paragraph, follows going back and changes nothing" {
 
 test "after any one remark, typing what the hints say ends in a perfect figure" {
   dance = each(Dance.all)
-  var evening = Session.new(dance)
+  var evening = Session.new(dance.in_full())
   _ = reply(edit evening, :wait(each(1, 4, 10, 19)))
   _ = reply(edit evening, :say(each(Remark.all)))
   loop {
@@ -257,4 +258,18 @@ test "after any one remark, typing what the hints say ends in a perfect figure" 
 
   if not evening.ball.is_over() { _ = reply(edit evening, :wait_to_end) }
   expect unwrapped(epilogue(dance, Outcome.of(evening.ball)).lines).contains("A perfect figure.")
+}
+
+test "the card, try and wait go by a shortened dance, even after going back" {
+  var whole = Session.new(Dance.haste.in_full())
+  var evening = Session.new(Programme { dance: :haste, last_turn: 18 })
+  if each(false, true) { _ = reply_after(edit evening, ["wait all", "back"]) }
+  expect read_card(evening.answer(:card).lines) == read_card(whole.answer(:card).lines)[..18]
+
+  sixteenth = evening.answer(:wait(15)).lines
+  expect floor_lines(sixteenth)[0].starts_with("── Turn 16 of 18: Cast off ─")
+  expect read_card(sixteenth).map(row => row.turn) == [16, 17, 18]
+  expect reply(edit evening, :wait(4)) == "\nThe dance has only 3 turns left."
+  expect reply_after(edit evening, ["wait 2", "try explain"]).count("(the dance is over)") == 2
+  expect reply(edit evening, :wait_to_end).ends_with("and the carriages are called.")
 }
