@@ -9,14 +9,33 @@ import ./morning
 import ./moves { comes_of }
 import ./outcome { Outcome }
 import ./page { Page }
+import ./search { prospect }
 import ./session { Session }
 
 // Clear up a misunderstanding in the course of one country dance.
 data Options {
   dance: Dance = :haste,  // the dance to call, from the easiest to the hardest
+  turns: Int?,            // stop the dance after turn N, if that leaves time for a perfect figure
 }
 
-Options is cli.Cli { dance as "-d --dance" }
+Options is cli.Cli { dance as "-d --dance", turns as "--turns N" }
+
+// Every dance can be won, so one that would be too short for a perfect figure isn't offered.
+fn shorten(dance: Dance, last_turn: Int) -> Programme? {
+  if last_turn < 1 or last_turn > dance.meetings().size { return none }
+  programme = Programme { dance, last_turn }
+  if prospect(Ball.new(programme), :perfect_figure) == :out_of_reach { none } else { programme }
+}
+
+fn wrong_turns(dance: Dance) -> cli.Error {
+  most = dance.meetings().size
+  var fewest = most
+  while shorten(dance, fewest - 1) is not none { fewest -= 1 }
+  cli.invalid(
+    "figures",
+    "--turns has to be from {fewest} to {most} for this dance, which can't be won in fewer",
+  )
+}
 
 fn print(page: Page) {
   for line in page.lines { Console.print(line) }
@@ -110,6 +129,11 @@ fn pause(edit input: io.Reader, edit evening: Session, prompt: Str) -> PauseEnd 
 
 fn main() -> u8 {
   options = cli.read<Options>("figures") catch e { return cli.report(e) }
-  play(options.dance.in_full()) catch e { return io.report(2, "figures: {e}") }
+  programme = match options.turns {
+    some(turns) => shorten(options.dance, turns) else return cli.report(wrong_turns(options.dance))
+    none => options.dance.in_full()
+  }
+
+  play(programme) catch e { return io.report(2, "figures: {e}") }
   0
 }

@@ -305,3 +305,85 @@ test "a hint in the morning brings the same prompt again" with scenarios {
     )
   })
 }
+
+test "a shortened dance can be won in a new way" with scenarios {
+  with_game(() => {
+    input = "hint more\nsecret\nwait 3\nexplain\nwait 2\ndeny\nlove\nexplain\n"
+    result = run_command(each("--turns 18", "--dance haste --turns 18"), input: input)
+    expect result.exit_code == 0 and result.stderr == ""
+    expect result.stdout.contains("── Turn 1 of 18: Grand chain ─")
+    expect result.stdout.contains("within reach, in 5 more remarks. Begin secret at turn 1.")
+    expect result.stdout.ends_with(
+      "A perfect figure. It could not have been better danced.\n\n"
+        + "For a harder evening, ask for My Lady's Displeasure: --dance aunt\n"
+    )
+  })
+}
+
+test "the fiddles can stop in the middle of a figure, and of a sentence" with scenarios {
+  with_game(() => {
+    printed = run_command("--turns 16 --dance aunt", input: "wait 14\nexplain\n").stdout
+    expect printed.contains("“that I gave Mr. Dacre”\n  (the dance is over)  “was from Miss Bell.”")
+    expect printed.contains("and the carriages are called.\n{letter_prompt(:bell)}")
+    expect printed.count("── From ") == 7
+    expect printed.contains("Miss Bell's secret is safe")
+    expect printed.ends_with("So much was left unsaid.\n")
+  })
+}
+
+test "going back from the morning finds no turn after the last" with scenarios {
+  with_game(() => {
+    input = "wait all\nhint\nback to 21\nback to 20\ncard\nquit\n"
+    printed = run_command("--dance magpie --turns 20", input: input).stdout
+    expect printed.contains("at turn 3. The Captain was last within\nreach at turn 4.\n")
+    expect printed.contains("You have not danced turn 21.")
+    expect printed.contains("are back at turn 20.\n\n── Turn 20 of 20: Grand chain ─")
+    expect printed.count("  > 20  Grand chain        gentle  General Gore   Fitch\n\nSay 1") == 2
+  })
+}
+
+test "giving the full length is the same as leaving it out" with scenarios {
+  (dance, length) = each(("haste", 22), ("aunt", 21), ("magpie", 23))
+  with_game(() => {
+    input = "hint more\nwait 20\nexplain\n"
+    expect run_command("--dance {dance} --turns {length}", input: input)
+      == run_command("--dance {dance}", input: input)
+  })
+}
+
+// Returns the one line that's printed.
+fn refusal(args: Str) -> Text {
+  result = run_command(args, input: "hint\n")
+  expect result.exit_code == 2 and result.stdout == ""
+  expect result.stderr.lines().size == 1 and result.stderr.contains("--turns")
+  result.stderr
+}
+
+test "a length that isn't a whole number is a wrong option" with scenarios {
+  value = each("soon", "18.5", "", "--dance aunt", "99999999999999999999")
+  with_game(() => { _ = refusal("--turns {value}") })
+}
+
+test "a dance can be shortened as far as it can still be won, and not lengthened" with scenarios {
+  (dance, fewest, most) = each(("haste", 18, 22), ("aunt", 15, 21), ("magpie", 19, 23))
+  with_game(() => {
+    for turns in List.filled_by(26, at => at - 1) + [Int.min_value(), Int.max_value()] {
+      args = "--dance {dance} --turns {turns}"
+      if fewest <= turns <= most {
+        printed = run_command(args, input: "hint\nwait all\n").stdout
+        expect printed.contains("── Turn 1 of {turns}: ")
+        expect printed.contains("A perfect figure is within reach")
+        expect printed.ends_with("So much was left unsaid.\n")
+      } else {
+        expect refusal(args).contains("--turns has to be from {fewest} to {most} ")
+      }
+    }
+  })
+}
+
+test "--help describes --turns, which has no short form" with scenarios {
+  with_game(() => {
+    expect unwrapped([run_command("--help").stdout]).contains("--turns N stop the dance after")
+    expect run_command("-t 18").exit_code == 2
+  })
+}

@@ -30,6 +30,19 @@ for dance in haste aunt magpie; do
   expect_text 'A perfect figure was last within reach'
 done
 
+# So does one in each dance at its shortest. A turn fewer is a wrong option.
+for shortest in haste:18 aunt:15 magpie:19; do
+  dance=${shortest%:*} turns=${shortest#*:} start=$(date +%s)
+  { echo 'wait all'; yes hint | head -n 10; } | "$PROGRAM" --dance "$dance" --turns "$turns" > out
+  [ $(($(date +%s) - start)) -lt 10 ] || { echo "ten hints in $shortest took ten seconds"; exit 1; }
+  expect_text 'A perfect figure was last within reach'
+
+  status=0
+  "$PROGRAM" --dance "$dance" --turns $((turns - 1)) < /dev/null > out 2> err || status=$?
+  [ "$status" -eq 2 ] && [ ! -s out ] && grep -qF -- --turns err \
+    || { echo "a turn fewer than $shortest ended with $status"; exit 1; }
+done
+
 # Going back 5,000 times leaves the happiest ending as it was.
 {
   printf 'wait 11\n1\nwait 2\n2\n5\n'
