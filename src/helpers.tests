@@ -1,6 +1,6 @@
 import ./ball { Ball }
 import ./cast { Guest }
-import ./dances { Dance }
+import ./dances { Dance, Programme }
 import ./minds { Mind }
 import ./remarks { Remark, Snatch }
 
@@ -44,9 +44,18 @@ pub fn differences(guest: Guest, lines: [Text], file: [u8]) -> List<Text> {
     + approved.filter(row => not lines.has(row)).map(row => "never seen: {row}")
 }
 
+// Every length at which a dance can be played, including its full one.
+pub const programmes: List<Programme> = [
+  (Dance.haste, 18, 22),
+  (:aunt, 15, 21),
+  (:magpie, 19, 23),
+].flat_map(((dance, fewest, most)) => {
+  List.filled_by(most - fewest + 1, more => Programme { dance, last_turn: fewest + more })
+})
+
 // Dances until the choices or the turns run out. A choice of none stands for a turn of silence.
-pub fn play_choices(dance: Dance, choices: [Remark?]) -> Ball {
-  var ball = Ball.new(dance.in_full())
+pub fn play_choices(programme: Programme, choices: [Remark?]) -> Ball {
+  var ball = Ball.new(programme)
   for choice in choices {
     if ball.is_over() { break }
     if choice is some(remark) { _ = ball.say(remark) } else { _ = ball.wait() }

@@ -144,7 +144,7 @@ test "after any evening, only those who caught Miss Bell's name betray her" (
   dance: Dance,
   choices: List<Remark?>,
 ) {
-  ball = play_choices(dance, choices)
+  ball = play_choices(dance.in_full(), choices)
   for writer in outsiders { expect_discretion(writer, ball.snatches(writer)) }
 }
 

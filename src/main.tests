@@ -1,5 +1,6 @@
 // These tests run the real main on a simulated machine.
 import server/scenarios { becomes_true, run_command, start_command }
+import ./helpers { programmes }
 import ./model { Action, Model }
 import ./reading { unwrapped }
 import ./remarks { Remark }
@@ -185,8 +186,8 @@ test "an aunt who is won over shows it on the floor" with scenarios {
 
 // Types the actions, dances to the end and opens the letters. All that's printed after the opening
 // has to be what the model expects.
-fn expect_as_modelled(dance: Dance, actions: [Action]) {
-  var expected = List<Text>(), input = "", model = Model.new(dance)
+fn expect_as_modelled(programme: Programme, actions: [Action]) {
+  var expected = List<Text>(), input = "", model = Model.new(programme)
   for action in actions + [Action.wait_to_end] + List.filled(Guest.all.size, Action.look) {
     input.add("{action.typed()}\n")
     expected += model.prompt()
@@ -195,7 +196,8 @@ fn expect_as_modelled(dance: Dance, actions: [Action]) {
 
   expect model.has_read_all()
   expected += model.prompt()
-  result = run_command("--dance {dance.name}", input: input)
+  turns = if programme == programme.dance.in_full() { "" } else { " --turns {programme.last_turn}" }
+  result = run_command("--dance {programme.dance.name}{turns}", input: input)
   expect result.exit_code == 0 and result.stderr == ""
   expect replies([result.stdout])[1..] == replies(expected)[1..]
 }
@@ -222,13 +224,16 @@ test "any one remark, at any turn of any dance, goes as the model says" with sce
   with_game(() => {
     for silent_turns in 0..dance.meetings().size {
       silence = List.filled(silent_turns, Action.wait(1))
-      expect_as_modelled(dance, silence + [Action.rehearse(remark), :say(remark), :hint_more])
+      expect_as_modelled(
+        dance.in_full(),
+        silence + [Action.rehearse(remark), :say(remark), :hint_more],
+      )
     }
   })
 }
 
 test "any evening goes as the model says" (dance: Dance, actions: List<Action>) with scenarios {
-  with_game(() => expect_as_modelled(dance, actions))
+  with_game(() => expect_as_modelled(dance.in_full(), actions))
 }
 
 test "quitting, or the end of the input, leaves the dance without the letters" with scenarios {
@@ -290,7 +295,10 @@ test "going back to any turn, from any prompt of the morning, goes as the model 
   danced: List<Action> = [:wait(4), :say(:explain), :say(:deny), :wait(2), :wait_to_end]
   with_game(() => {
     for turn in 1..=23 {
-      expect_as_modelled(:aunt, danced + opened + [Action.back_to(turn), :back, :say(:love)])
+      expect_as_modelled(
+        Dance.aunt.in_full(),
+        danced + opened + [Action.back_to(turn), :back, :say(:love)],
+      )
     }
   })
 }
@@ -386,4 +394,22 @@ test "--help describes --turns, which has no short form" with scenarios {
     expect unwrapped([run_command("--help").stdout]).contains("--turns N stop the dance after")
     expect run_command("-t 18").exit_code == 2
   })
+}
+
+test "any remark near the end of a shortened dance goes as the model says" with scenarios {
+  (programme, remark) = (each(programmes), each(Remark.all))
+  last = programme.last_turn
+  spoken: List<Action> = [:rehearse(remark), :say(remark), :hint_more]
+  taken_back: List<Action> = [:back_to(last + 1), :back_to(last), :wait(4), :hint_more]
+  with_game(() => {
+    for silent_turns in last - 3..last {
+      silence = List.filled(silent_turns, Action.wait(1))
+      expect_as_modelled(programme, silence + spoken + taken_back)
+    }
+  })
+}
+
+test "any shortened evening goes as the model says" (pick: u8, actions: List<Action>)
+    with scenarios {
+  with_game(() => expect_as_modelled(programmes[Int(pick) % programmes.size], actions))
 }

@@ -3,7 +3,7 @@
 // guests' lines, their way of thinking and the search for hints, which have their own tests.
 import ./asides { aside }
 import ./cast { Guest }
-import ./dances { Dance }
+import ./dances { Dance, Programme }
 import ./helpers { play_choices }
 import ./letters { letter }
 import ./minds { Mind }
@@ -58,7 +58,7 @@ data Arrival {
 }
 
 pub type Model {
-  dance: Dance,
+  programme: Programme,
   card: List<CardRow>,
   turns_danced: Int = 0,
   choices: List<Remark?> = [],  // Each remark so far, and none for each turn of silence.
@@ -69,8 +69,9 @@ pub type Model {
   letters_opened: Int = 0,
 }
 
-pub fn Model.new(dance: Dance) -> Model {
-  var model = Model { dance, card: silent_turns[Int(dance)].map(lines => read_card(lines)[0]) }
+pub fn Model.new(programme: Programme) -> Model {
+  whole_card = silent_turns[Int(programme.dance)].map(lines => read_card(lines)[0])
+  var model = Model { programme, card: copy whole_card[..programme.last_turn] }
   model.arrive()
   _ = model.turn()
   model
@@ -124,7 +125,7 @@ fn Model.open_letter(edit self) -> List<Text> {
     is_go_between: not shuns_you(@mind(:dacre)),
   }
 
-  lines + epilogue(@dance, ending).lines
+  lines + epilogue(@programme.dance, ending).lines
 }
 
 fn Model.mind(self, guest: Guest) -> Mind {
@@ -218,7 +219,7 @@ fn Model.go_back(edit self, turn: Int) -> List<Text> {
 }
 
 fn Model.prospect(self, choices: [Remark?], goal: Goal) -> Prospect {
-  prospect(play_choices(@dance, choices), goal)
+  prospect(play_choices(@programme, choices), goal)
 }
 
 fn Model.last_within_reach(self, goal: Goal) -> Int {
@@ -240,14 +241,18 @@ fn Model.hint(self, says_more: Bool) -> Text {
   "{lost} The Captain was last within reach at turn {@last_within_reach(:proposal)}."
 }
 
-// Whatever has been said, a turn has the floor and the card that it would have had in silence.
+// Whatever has been said, a turn has the floor and the card that it would have had in silence,
+// in the whole dance, except that the heading and the card stop at the last turn.
 fn Model.turn(edit self) -> List<Text> {
   if @is_over() {
     return ["The fiddles stop, the candles are put out, and the carriages are called."]
   }
 
-  in_silence = silent_turns[Int(@dance)][@turns_danced]
-  floor_lines(in_silence) + @murmur() + card_lines(in_silence)
+  whole = silent_turns[Int(@programme.dance)]
+  in_silence = whole[@turns_danced]
+  floor =
+    floor_lines(in_silence).map(line => line.replace(" of {whole.size}:", " of {@card.size}:"))
+  floor + @murmur() + card_lines(in_silence).first_items(1 + @card.size - @turns_danced)
 }
 
 fn Model.murmur(edit self) -> List<Text> {

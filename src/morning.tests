@@ -126,7 +126,7 @@ test "after any evening, each thing that the epilogue tells is what the post for
   dance: Dance,
   choices: List<Remark?>,
 ) {
-  ball = play_choices(dance, choices)
+  ball = play_choices(dance.in_full(), choices)
   post = unwrapped(Guest.all.flat_map(writer => open_letter(ball, writer).lines))
   is_secret = post.contains("off her food") and not post.contains("such a thing to tell her")
   is_betrayed = post.contains("off her food") and not is_secret

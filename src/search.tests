@@ -57,7 +57,8 @@ test "each dance can be won from its first turn, and not by silence" {
 
 test "after any one remark, following the search earns the goal in the remarks promised" {
   (dance, goal) = (each(Dance.all), each(Goal.all))
-  var ball = play_choices(dance, List.filled(each(0, 2, 9), none) + [some(each(Remark.all))])
+  var ball =
+    play_choices(dance.in_full(), List.filled(each(0, 2, 9), none) + [some(each(Remark.all))])
   promised = prospect(ball, goal)
   said = follow(edit ball, goal)
   expect is_met(goal, ball) == (promised != :out_of_reach)

@@ -2,6 +2,7 @@ import ./commands
 import ./dances { Dance }
 import ./figures { Step }
 import ./floor { Floor }
+import ./helpers { programmes }
 import ./morning { epilogue }
 import ./outcome { Outcome }
 import ./reading { floor_lines, printed_turns, read_card, read_floor, unwrapped }
@@ -235,9 +236,9 @@ test "a hint is one wrapped paragraph, follows going back and changes nothing" {
 }
 
 test "after any one remark, typing what the hints say ends in a perfect figure" {
-  dance = each(Dance.all)
-  var evening = Session.new(dance.in_full())
-  _ = reply(edit evening, :wait(each(1, 4, 10, 19)))
+  programme = each(programmes)
+  var evening = Session.new(programme)
+  _ = reply(edit evening, :wait(min(each(1, 4, 10, 19), programme.last_turn - 1)))
   _ = reply(edit evening, :say(each(Remark.all)))
   loop {
     words = unwrapped(evening.answer(:hint_more).lines)
@@ -257,7 +258,8 @@ test "after any one remark, typing what the hints say ends in a perfect figure" 
   }
 
   if not evening.ball.is_over() { _ = reply(edit evening, :wait_to_end) }
-  expect unwrapped(epilogue(dance, Outcome.of(evening.ball)).lines).contains("A perfect figure.")
+  expect unwrapped(epilogue(programme.dance, Outcome.of(evening.ball)).lines)
+    .contains("A perfect figure.")
 }
 
 test "the card, try and wait go by a shortened dance, even after going back" {

@@ -1,3 +1,4 @@
+import ./dances { Dance }
 import ./helpers { hearings, histories, mind, play_choices, snatch }
 import ./morning { epilogue }
 import ./outcome { Outcome }
@@ -25,7 +26,7 @@ test "a standing foretells the epilogue, whatever follows a winning start" (
 ) {
   start: List<Remark?> = [:vouch, :explain, :deny, none, none, none, :deny]
   declared = start + List.filled(5, none) + [:love]
-  var ball = play_choices(:magpie, each(start, declared) + choices)
+  var ball = play_choices(Dance.magpie.in_full(), each(start, declared) + choices)
   var standing = Standing.of(ball)
   if not ball.is_over() {
     standing = standing.after(Effect.of(remark, ball.say(remark).meetings))
