@@ -85,6 +85,16 @@ pub fn Dance.meetings(self) -> List<Meeting> {
 // A dance, and the turn after which the fiddles stop.
 pub data Programme { dance: Dance, last_turn: Int } where 1 <= last_turn <= dance.meetings().size
 
-pub fn Dance.in_full(self) -> Programme { Programme { dance: self, last_turn: @meetings().size } }
+pub fn Dance.in_full(self) -> Programme {
+  claim result.dance == self and result.meetings() == @meetings()
 
-pub fn Programme.meetings(self) -> List<Meeting> { copy @dance.meetings()[..@last_turn] }
+  Programme { dance: self, last_turn: @meetings().size }
+}
+
+pub fn Programme.meetings(self) -> List<Meeting> {
+  // Up to its last turn it's the same dance, and there's no turn after that.
+  claim result.size == @last_turn
+  claim every at, meeting in result { meeting == @dance.meetings()[at] }
+
+  copy @dance.meetings()[..@last_turn]
+}

@@ -8,6 +8,9 @@ pub type Detail = brief | with_next_remark
 
 // `moves` are those that have been made so far.
 pub fn hint(programme: Programme, moves: [Move], detail: Detail) -> Text {
+  // No search looks past the last turn, or stops short of it.
+  claim before prospect(searched, _) { searched.danced + searched.upcoming == programme.meetings() }
+
   ball = ball_after(programme, moves)
   match prospect(ball, :perfect_figure) {
     :earned => "Nothing more need be said for a perfect figure."
@@ -31,6 +34,8 @@ pub fn hint(programme: Programme, moves: [Move], detail: Detail) -> Text {
 
 // Returns the latest turn that the player can go back to, and still earn the goal.
 fn last_chance(programme: Programme, moves: [Move], goal: Goal) -> Int {
+  claim 1 <= result <= programme.last_turn
+
   for turn in reverse 1..ball_after(programme, moves).turn() {
     ball = ball_after(programme, made_before(moves, turn))
     if prospect(ball, goal) != :out_of_reach { return ball.turn() }

@@ -22,6 +22,11 @@ Options is cli.Cli { dance as "-d --dance", turns as "--turns N" }
 
 // Every dance can be won, so one that would be too short for a perfect figure isn't offered.
 fn shorten(dance: Dance, last_turn: Int) -> Programme? {
+  claim if result is some(chosen) { chosen.dance == dance and chosen.last_turn == last_turn }
+  claim (result is not none)
+    == (1 <= last_turn <= dance.meetings().size
+      and prospect(Ball.new(Programme { dance, last_turn }), :perfect_figure) != :out_of_reach)
+
   if last_turn < 1 or last_turn > dance.meetings().size { return none }
   programme = Programme { dance, last_turn }
   if prospect(Ball.new(programme), :perfect_figure) == :out_of_reach { none } else { programme }
