@@ -17,6 +17,7 @@ In the morning, seven letters tell you what everyone concluded.
     tmp/main                  # Haste to the Wedding, the easiest dance
     tmp/main --dance aunt     # My Lady's Displeasure
     tmp/main --dance magpie   # The Magpie, in which Mrs. Fitch is never far away
+    tmp/main --turns 18       # any of them, with the fiddles stopping after turn 18
 
 Each turn shows the floor, and a preview of your next partners and of who will overhear. Type a
 line, on a terminal that shows UTF-8 and is at least 80 columns wide:
@@ -39,6 +40,12 @@ To see the accident above, type `wait` and then `deny`. Not every broken sentenc
 
 You can still go back, or ask for a hint, before each letter and after the epilogue.
 
+For a tighter evening, `--turns N` ends the dance after turn N, even in the middle of a figure. It
+goes with any `--dance`. The card, `try`, waiting, going back and the hints all go by the shorter
+dance, and the letters follow as usual. There has to be time left for a perfect figure, so N is from
+18 to 22 for `haste`, 15 to 21 for `aunt` and 19 to 23 for `magpie`. With any other value, the game
+doesn't begin, and exits with 2.
+
 ## What's proved
 - **The floor.** Every step of every figure leaves exactly one dancer in each place, and nobody
   moves except as the step says. The floor that's drawn is that of the turn to be danced next, and
@@ -49,6 +56,11 @@ You can still go back, or ask for a hint, before each letter and after the epilo
   made from that turn's partner and from exactly those who will overhear. It has a dash just when
   nobody will. The rest is only tested: how many turns it shows, its other columns, what `try`
   shows, and the partners' names that are printed as you speak or wait.
+- **A shortened dance.** Its meetings are the first ones of the whole dance, with the same floors,
+  partners and hearers. No later one is previewed, danced or searched for a hint, even after going
+  back. A length is allowed just when the dance has that many turns, and the search for hints, which
+  is run as the game starts, finds a perfect figure in them. Reading `--turns` and passing it on,
+  the numbers in the headings, and the line that refuses a length, are only tested.
 - **Hearing.** Who hears you follows the rules of hearing in `help`. A guest catches just the pieces
   that they heard, and each of their beliefs rests on words that they caught, and that bear it out.
   The scrap that they're left wondering at is never from a remark that they caught whole. Which
@@ -96,11 +108,13 @@ These are tried in every case:
 - The epilogue's words for each ending.
 - Each dance can reach the happiest ending, and silence doesn't. The solutions are in the tests,
   so don't look there before you play.
+- Which lengths `--turns` allows for each dance, and that silence wins at none of them.
 
 These are tried on examples or on generated games:
 - All that's printed after the opening page agrees with a plain model, src/model.tests, that learns
   who hears from the printed card. It plays each remark at each turn of each dance, and longer
-  games, with going back and hints at any prompt.
+  games, with going back and hints at any prompt. At each shorter length, it plays each remark at
+  the last three turns, and there are longer games of shortened dances too.
 - A detour that's taken back changes nothing that's printed later.
 - Typing what the hints say, including going back to the turn that one names, ends in "A perfect
   figure". Late in a dance, the search agrees with dancing every way of finishing it.
