@@ -48,52 +48,54 @@ doesn't begin, and exits with 2.
 
 ## What's proved
 - **The floor.** Every step of every figure leaves exactly one dancer in each place, and nobody
-  moves except as the step says. The floor that's drawn is that of the turn to be danced next, and
-  the mark chosen for each guest says whether they're your partner, overhear or can't hear. Drawing
-  the names and marks in their places is only tested.
-- **The preview.** The meetings that are danced are the ones in the preview, in order, whatever you
-  say, and the letters come only after all of them. The card has a row for each turn that it shows,
-  made from that turn's partner and from exactly those who will overhear. It has a dash just when
-  nobody will. The rest is only tested: how many turns it shows, its other columns, what `try`
-  shows, and the partners' names that are printed as you speak or wait.
-- **A shortened dance.** Its meetings are the first ones of the whole dance, with the same floors,
-  partners and hearers. No later one is previewed, danced or searched for a hint, even after going
-  back. A length is allowed just when the dance has that many turns, and the search for hints, which
-  is run as the game starts, finds a perfect figure in them. Reading `--turns` and passing it on,
-  the numbers in the headings, and the line that refuses a length, are only tested.
+  moves except by that step's pattern. The floor that's drawn is that of the turn to be danced next,
+  and each guest's brackets say truly whether they're your partner, overhear or can't hear. That the
+  patterns fit the caller's words, and that names are drawn in their places, are only tested.
+- **The preview.** The turns that are danced are the ones in the preview, in order, whatever you
+  say, and the letters come only after all of them. Each row of the card is made from that turn's
+  partner and from exactly those who will overhear, with a dash just when nobody will. The rest is
+  only tested: how many turns the card shows, its other columns, what `try` shows, and the partners'
+  names that are printed as you speak or wait.
+- **A shortened dance.** Its turns are the first ones of the whole dance, with the same floors,
+  partners and hearers. No later one is danced, or is on the card that's printed with each turn,
+  even after going back. A length is allowed just when the dance has that many turns, and the search
+  behind the hints finds a perfect figure in them. The numbers in the headings, and the line that
+  refuses a length, are only tested.
 - **Hearing.** Who hears you follows the rules of hearing in `help`. A guest catches just the pieces
-  that they heard, and each of their beliefs rests on words that they caught, and that bear it out.
-  The scrap that they're left wondering at is never from a remark that they caught whole. Which
-  other scrap it is, and putting it in the letter, are only tested.
-- **Reactions.** A guest's gesture, their murmur and the page with their letter don't depend on any
-  words but those that they caught. Nobody responds to a remark without hearing some of it, or
-  "catches it all" without every piece. That every hearer's response is printed, that a quotation
-  has the right pieces, and that it's your partner who murmurs as you wait, are only tested.
+  that they heard, and each of their beliefs rests on words that they caught. Nobody is left
+  wondering at a scrap of a remark that they also caught whole. What they take the words to mean,
+  which scrap they do wonder at, and putting it in their letter, are only tested.
+- **Reactions.** A guest's gesture, murmur and letter depend on no words but those that they caught.
+  Nobody responds to a remark without hearing some of it, or "catches it all" without every piece.
+  That every hearer's response is printed, that a quotation has the right pieces, and that it's your
+  partner who murmurs as you wait, are only tested.
 - **Time.** A sentence takes a turn for each piece, until it or the dance ends, and `wait` takes
   just the turns asked for. No other command takes any, and nor does a refused `wait` or a line that
-  isn't understood. Only going back gives any back. Working out which command a line means is only
-  tested.
+  isn't understood. Only going back gives any back.
 - **Going back.** `back` takes back just the latest remark or wait. `back to` keeps all that came
   before that turn, or before a sentence that was running then. Afterward, the turn and all that
   each guest has caught are just what the remaining remarks and waits would give. So nothing that
   was taken back can reach a gesture, a letter, the ending or the words of a murmur. Whether a
   murmur is made or is left out as a repeat, and the reply that names the turn, are only tested.
-- **Hints.** A hint changes nothing, and the search behind it is exact, both for a perfect figure
-  and for the Captain's proposal. If it finds a way, then beginning each next remark at its turn
-  gets there in just the number promised. No play takes fewer, or takes as few and begins earlier
-  or with a lower-numbered remark. If it finds none, no play gets there. Here a perfect figure means
-  that the Captain proposes, Lady Crewe hears the secret from you and consents, and Mr. Eames is put
-  off. That this earns the verdict of that name, finding the turn when it was last within reach,
-  and putting the search's answer into words, are only tested.
+- **Hints.** A hint changes nothing. The search behind it is exact, both for the Captain's proposal
+  and for a perfect figure: he proposes, Lady Crewe hears the secret from you and consents, and Mr.
+  Eames is put off. If the search finds a way, following it gets there in just the number of remarks
+  promised, and no play takes fewer. Ties go to the earliest turn, and then to the lowest-numbered
+  remark. If it finds no way, no play gets there. Finding the turn when a goal was last within
+  reach, and putting the search's answer into words, are only tested.
 - **The endings.** They follow from what the guests believe, by the rules in NOTES.md. The Captain
   never proposes unless he himself caught your whole denial, Miss Bell's name in your explanation,
   and after both, a declaration that ended while he had your hand. Miss Bell marries just when her
   aunt is willing and learns the secret, from you or from Mrs. Fitch. She comes to no harm unless
-  one of those two caught her name, and nobody who has learned her secret forgets it. What the other
-  fragments are taken to mean, when Mr. Dacre stops sending his letters by you, which verdict is
-  given, and the words that tell each ending, are only tested.
+  one of those two caught her name, and nobody who has learned her secret forgets it. When Mr. Dacre
+  stops sending his letters by you, which verdict is given (even "A perfect figure"), and the words
+  that tell each ending, are only tested.
 
-Wrapping the text and printing it are only tested.
+For all of these, three things are only tested:
+- Reading the options and what you type, and passing them on to the game.
+- That `card`, `try` and the hints go by your evening as it stands, and look no further than the
+  last turn of a shortened dance.
+- Wrapping the text and printing it.
 
 ## What's only tested
 These are tried in every case:
