@@ -413,3 +413,32 @@ test "any shortened evening goes as the model says" (pick: u8, actions: List<Act
     with scenarios {
   with_game(() => expect_as_modelled(programmes[Int(pick) % programmes.size], actions))
 }
+
+const release = "You have first to release him from an engagement that he cannot recall."
+
+// Lady Crewe hears the secret from Mrs. Fitch in the last of these, and from you in the others.
+test "a Mr. Dacre who is bound in honour is released before his wedding" with scenarios {
+  (args, input, wedding) = each(
+    ("", "secret\nwait 8\ndeny\nwait 4\nexplain\nlove\n", "with her aunt in the front pew."),
+    ("--turns 18", "secret\nwait 3\nexplain\nwait 2\ndeny\nlove\nexplain\n", "the front pew."),
+    ("--dance aunt", "wait 4\nvouch\nwait 10\nexplain\ndeny\n", "Miss Bell marries Mr. Dacre."),
+  )
+  with_game(() => {
+    printed = unwrapped([run_command(args, input: input).stdout])
+    expect printed.contains("If I did, I am bound in honour, and very sorry.")
+    expect printed.contains("{wedding} {release} * Mr. Eames")
+  })
+}
+
+test "he needs no release after the whole denial, a mere declaration, or with no wedding"
+    with scenarios {
+  (dance, input, his_words, her_fate) = each(
+    (Dance.magpie, "vouch\ndeny\nwait 2\nexplain\nwait 12\ndeny\n", "refuse me", "front pew."),
+    (:magpie, "explain\nwait 1\nvouch\nwait 14\nlove\nwait all\n", "I am appalled", "front pew."),
+    (:aunt, "wait 3\nexplain\nwait 13\ndeny\n", "bound in honour", "her aunt heard you say."),
+  )
+  with_game(() => {
+    printed = evening(dance, input)
+    expect printed.contains(his_words) and printed.contains("{her_fate} * Mr. Eames")
+  })
+}
