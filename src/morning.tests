@@ -1,4 +1,4 @@
-import ./helpers { mind, play_choices, snatch }
+import ./helpers { mind, play, play_choices, snatch }
 import ./outcome { is_put_off, romance, suit }
 import ./reading { unwrapped }
 import ./remarks { Remark, Snatch }
@@ -131,13 +131,15 @@ test "after any evening, each thing that the epilogue tells is what the post for
   is_secret = post.contains("off her food") and not post.contains("such a thing to tell her")
   is_betrayed = post.contains("off her food") and not is_secret
   is_conceded = is_betrayed and would_give_her_niece(ball.snatches(:crewe))
+  is_match = post.contains("He may have my niece") or is_conceded
   foretold: List<(Str, Bool)> = [
     ("go down to the gate", post.contains("I am the man at the gate")),
     ("stays a week", post.contains("put off my journey for a week")),
     ("thinking well of you", post.contains("remain your friend")),
     ("that you sent him", post.contains("the West Indies")),
     ("still believing", post.contains("I shall be on the coach")),
-    ("Miss Bell marries", post.contains("He may have my niece") or is_conceded),
+    ("Miss Bell marries", is_match),
+    ("release him", is_match and post.contains("bound in honour")),
     ("vexed to find her willing", is_conceded),
     ("what her aunt heard", post.contains("Caithness")),
     ("over the muffins", is_betrayed),
@@ -150,4 +152,47 @@ test "after any evening, each thing that the epilogue tells is what the post for
 
   words = told(Outcome.of(ball), dance)
   expect foretold.filter(((phrase, is_due)) => words.contains(phrase) != is_due) == []
+}
+
+// Each remark, after the turn at which it's begun.
+type Plan = List<(Int, Remark)>
+
+// Lists the plan itself, and each way of fitting a denial or a declaration into its silences.
+fn with_a_word_more(dance: Dance, plan: Plan) -> List<Plan> {
+  var plans: List<Plan> = [plan]
+  for turn in 1..=dance.meetings().size {
+    for remark in [Remark.deny, :love] {
+      is_free = plan.all(
+        ((began, other)) => began + other.pieces.size <= turn or turn + remark.pieces.size <= began
+      )
+      if is_free {
+        plans.push((plan + [(turn, remark)]).sorted_by(step => step.0))
+      }
+    }
+  }
+
+  plans
+}
+
+// Generated evenings seldom end in a wedding, so these are built around one.
+test "Mr. Dacre is released just when he marries Miss Bell, having written that he's yours" {
+  (dance, matchmaking) = each<(Dance, Plan)>(
+    (:haste, [(1, :secret), (18, :explain)]),
+    (:haste, [(1, :secret), (15, :explain)]),
+    (:aunt, [(1, :vouch), (5, :explain)]),
+    (:aunt, [(5, :vouch), (17, :explain)]),
+    (:magpie, [(1, :vouch), (7, :explain)]),
+    (:magpie, [(1, :vouch), (11, :explain)]),
+  )
+  var bound_bridegrooms = 0
+  for plan in with_a_word_more(dance, matchmaking).flat_map(plan => with_a_word_more(dance, plan)) {
+    ball = play(dance, plan)
+    is_bound = unwrapped(open_letter(ball, :dacre).lines).contains("I am bound in honour")
+    words = told(Outcome.of(ball), dance)
+    is_bound_bridegroom = is_bound and words.contains("Miss Bell marries Mr. Dacre")
+    expect words.contains("You have first to release him") == is_bound_bridegroom
+    if is_bound_bridegroom { bound_bridegrooms += 1 }
+  }
+
+  expect bound_bridegrooms > 0
 }
