@@ -63,6 +63,9 @@
   threatened.
 - While Miss Bell's secret is safe, the player goes on carrying the letters, unless Mr. Dacre
   believes that she is engaged to him or loves him. That doesn't change the epilogue's verdict.
+- If Miss Bell marries while Mr. Dacre believes that he's engaged to the player, her item in the
+  epilogue ends with his release, whoever told her aunt. It doesn't if he has since heard the whole
+  denial, or only thinks that he's loved. His letter and the verdict are the same either way.
 - With `--turns 18`, the dance ends after turn 18, even in the middle of a figure, and just as a
   whole dance ends. The headings, the card, `try`, waiting, going back and hints all go by the
   shorter dance. Giving the full length is the same as leaving the option out.

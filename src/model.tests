@@ -10,7 +10,7 @@ import ./minds { Mind }
 import ./morning { epilogue }
 import ./outcome { Outcome, is_put_off, romance, shuns_you, suit }
 import ./reactions { gesture_on }
-import ./reading { CardRow, card_lines, floor_lines, printed_turns, read_card }
+import ./reading { CardRow, card_lines, floor_lines, printed_turns, read_card, unwrapped }
 import ./remarks { Remark, Snatch }
 import ./search { Prospect, prospect }
 import ./session
@@ -123,6 +123,7 @@ fn Model.open_letter(edit self) -> List<Text> {
     romance: romance(@mind(:crewe), @mind(:fitch)),
     is_rid_of_curate: is_put_off(@mind(:eames)),
     is_go_between: not shuns_you(@mind(:dacre)),
+    is_dacre_bound: unwrapped(letter(@mind(:dacre))).contains("I am bound in honour"),
   }
 
   lines + epilogue(@programme.dance, ending).lines

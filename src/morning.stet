@@ -44,6 +44,22 @@ table romance_ending(romance: Romance, is_go_between: Bool) -> Str {
   :exposed      | _     => "Mrs. Fitch tells Lady Crewe over the muffins, and Miss Bell is sent to Caithness."
 }
 
+fn bells_ending(ending: Outcome) -> Text {
+  // Mr. Dacre is never married while he's promised to the player, or released without cause.
+  claim if ending.romance is :blessed | :conceded and ending.is_dacre_bound {
+    result.ends_with("release him from an engagement that he cannot recall.")
+  } else {
+    result == romance_ending(ending.romance, ending.is_go_between)
+  }
+
+  fate = romance_ending(ending.romance, ending.is_go_between)
+  if ending.romance is :blessed | :conceded and ending.is_dacre_bound {
+    return "{fate} You have first to release him from an engagement that he cannot recall."
+  }
+
+  fate
+}
+
 table verdict(suit: Suit, romance: Romance, is_rid_of_curate: Bool) -> Str {
   :proposes | :blessed                               | true  => "A perfect figure. It could not have been better danced."
   :proposes | :conceded                              | true  => "Two weddings, and Mrs. Fitch takes the credit for one."
@@ -61,7 +77,7 @@ pub fn epilogue(dance: Dance, ending: Outcome) -> Page {
   page.heading("What came of it")
   page.gap()
   page.prose(suit_ending(ending.suit), "  * ")
-  page.prose(romance_ending(ending.romance, ending.is_go_between), "  * ")
+  page.prose(bells_ending(ending), "  * ")
   page.prose(
     if ending.is_rid_of_curate {
       "Mr. Eames is accepted by the fourth Miss Pratt."

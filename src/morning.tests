@@ -11,6 +11,7 @@ fn any_ending() -> Outcome {
     romance: each(Romance.all),
     is_rid_of_curate: each(true, false),
     is_go_between: each(true, false),
+    is_dacre_bound: each(true, false),
   }
 }
 
@@ -23,6 +24,8 @@ test "the epilogue tells each of the three stories as it ended" {
   expect words.contains("sails, believing that you sent him") == (ending.suit == :rebuffed)
   expect words.contains("sails, still believing") == (ending.suit == :misunderstands)
   expect words.contains("Miss Bell marries") == (ending.romance is :blessed | :conceded)
+  expect words.contains("an engagement that he cannot recall. * Mr. Eames")
+    == (ending.romance is :blessed | :conceded and ending.is_dacre_bound)
   expect words.contains("in the front pew") == (ending.romance == :blessed)
   expect words.contains("vexed to find her willing") == (ending.romance == :conceded)
   expect words.contains("sent to Caithness") == (ending.romance is :forbidden | :exposed)
@@ -73,6 +76,7 @@ const untouched = Outcome {
   romance: :still_secret,
   is_rid_of_curate: false,
   is_go_between: true,
+  is_dacre_bound: false,
 }
 
 // Lady Crewe writes before breakfast. What she does then shows in the letter that she would have

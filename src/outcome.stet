@@ -106,7 +106,13 @@ pub fn romance(aunt: Mind, gossip: Mind) -> Romance {
   if would_consent(aunt) { :conceded } else { :exposed }
 }
 
-pub data Outcome { suit: Suit, romance: Romance, is_rid_of_curate: Bool, is_go_between: Bool }
+pub data Outcome {
+  suit: Suit,
+  romance: Romance,
+  is_rid_of_curate: Bool,
+  is_go_between: Bool,
+  is_dacre_bound: Bool,  // He believes that he's engaged to the player.
+}
 
 spec fn has_caught_the_secret(ball: Ball, guest: Guest) -> Bool {
   any snatch in ball.snatches(guest) { gives_bell_away(snatch) }
@@ -118,6 +124,7 @@ pub fn Outcome.of(ball: Ball) -> Outcome {
   claim result.romance == romance(ball.mind(:crewe), ball.mind(:fitch))
   claim result.is_rid_of_curate == is_put_off(ball.mind(:eames))
   claim result.is_go_between == not shuns_you(ball.mind(:dacre))
+  claim result.is_dacre_bound == ball.mind(:dacre).believes(:engaged)
 
   // The Captain proposes only on the evidence of his own ears.
   claim if result.suit == :proposes {
@@ -135,5 +142,6 @@ pub fn Outcome.of(ball: Ball) -> Outcome {
     romance: romance(ball.mind(:crewe), ball.mind(:fitch)),
     is_rid_of_curate: is_put_off(ball.mind(:eames)),
     is_go_between: not shuns_you(ball.mind(:dacre)),
+    is_dacre_bound: ball.mind(:dacre).believes(:engaged),
   }
 }

@@ -27,6 +27,7 @@ test "every dance can end in two weddings" {
     romance: :blessed,
     is_rid_of_curate: true,
     is_go_between: dance != :haste,
+    is_dacre_bound: dance == :haste,
   }
 }
 
@@ -37,6 +38,7 @@ test "in every dance, you can win the Captain and keep the secret" {
     romance: :still_secret,
     is_rid_of_curate: true,
     is_go_between: dance != :haste,
+    is_dacre_bound: dance == :haste,
   }
 }
 
@@ -46,6 +48,7 @@ test "silence loses the Captain, and keeps the curate" {
     romance: :still_secret,
     is_rid_of_curate: false,
     is_go_between: true,
+    is_dacre_bound: false,
   }
 }
 
