@@ -442,3 +442,29 @@ test "he needs no release after the whole denial, a mere declaration, or with no
     expect printed.contains(his_words) and printed.contains("{her_fate} * Mr. Eames")
   })
 }
+
+// She hears of the engagement before the secret in the first evening, and after it in the second.
+test "Lady Crewe takes back the teapot when she gives Mr. Dacre her niece" with scenarios {
+  (dance, input) = each(
+    (Dance.haste, "wait 15\ndeny\nvouch\nexplain\n"),
+    (:magpie, "vouch\ndeny\nwait 2\nexplain\nwait 12\ndeny\n"),
+  )
+  with_game(() => {
+    printed = evening(dance, input)
+    expect printed.contains("I shall send a very small teapot.")
+    expect printed.contains(
+      "You must give up Mr. Dacre, and the teapot. I have sent for him. He may have my niece, and "
+        + "the small house by the mill. It will be understood that the match was my idea. Augusta"
+    )
+  })
+}
+
+test "her offer stands if she forbids the match, or has yet to hear of it" with scenarios {
+  (input, closing) = each(
+    ("wait 3\nexplain\nwait 13\ndeny\n", "My niece shall not throw herself away"),
+    ("wait 4\nvouch\nwait 10\nexplain\ndeny\n", "My niece is off her food."),
+  )
+  with_game(() => {
+    expect evening(:aunt, input).contains("I shall send a very small teapot. {closing}")
+  })
+}
