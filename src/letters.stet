@@ -8,6 +8,13 @@ import ./remarks { Remark }
 
 // Returns the letter's paragraphs.
 pub fn letter(mind: Mind) -> List<Text> {
+  // Lady Crewe never gives her niece a man whom she thinks the player's, without taking him back.
+  spec gives_her_niece =
+    mind.owner == :crewe and mind.believes(:bells_letter) and would_consent(mind)
+  claim if gives_her_niece and mind.believes(:engaged) {
+    result[result.size - 2].starts_with("You must give up Mr. Dacre, and the teapot.")
+  }
+
   writer = mind.owner
   var body = mind.beliefs.map(belief => "{belief.snatch.quoted()} {comment(writer, belief.notion)}")
   if mind.last_scrap is some(scrap) { body.push("{scrap.quoted()} {on_a_scrap(writer)}") }

@@ -91,6 +91,25 @@ test "Mrs. Fitch has nothing to tell or to keep, unless she heard it" {
   expect written(:fitch, [(:secret, each("MMM", "M--", "ooo"))]).contains("nothing at all to tell")
 }
 
+// All that bears on whom Lady Crewe expects Mr. Dacre to marry.
+const news_of_dacre: List<(Remark, Str)> = [
+  (:deny, "-o"),
+  (:deny, "oo"),
+  (:explain, "ooo"),
+  (:vouch, "oo"),
+  (:vouch, "-o"),
+  (:praise, "M-"),
+  (:secret, "M--"),
+]
+
+test "Lady Crewe takes Mr. Dacre back just when her letter would give him to both of you" {
+  words = unwrapped(letter(mind(:crewe, List.filled_by(4, _ => each(news_of_dacre)))))
+  is_yours = words.contains("I shall send a very small teapot.")
+  is_her_nieces = words.contains("He may have my niece")
+  expect words.contains("You must give up Mr. Dacre") == (is_yours and is_her_nieces)
+  expect words.contains("I have sent for Mr. Dacre.") == (not is_yours and is_her_nieces)
+}
+
 test "no letter wonders at a remark that its writer caught whole, earlier or later" {
   (writer, remark) = (each(Guest.all), each(Remark.all))
   other: Remark = if remark == :deny { :vouch } else { :deny }
