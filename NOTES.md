@@ -55,6 +55,9 @@
 - Lady Crewe is willing if she thinks well of Mr. Dacre and isn't insulted, or if she fears for her
   own secret. If she learns Miss Bell's and is unwilling, she sends her to Caithness. Once she
   knows, Mrs. Fitch's news changes nothing.
+- If Lady Crewe's letter consents while she believes that the player is engaged to Mr. Dacre, its
+  last paragraph takes back both him and the teapot, in whichever order she heard those things. A
+  letter that forbids the match, or is written before Mrs. Fitch tells her, takes nothing back.
 - Mrs. Fitch's news comes at breakfast, so it changes no letter. A match that it brings about gets
   the same verdict as any other, except that "A perfect figure" becomes "Two weddings, and Mrs.
   Fitch takes the credit for one."

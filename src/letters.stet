@@ -139,6 +139,13 @@ fn aunt(mind: Mind) -> Str {
     return "My niece is off her food. If you learn the reason, you will inform me."
   }
 
+  if would_consent(mind) and mind.believes(:engaged) {
+    return """
+      You must give up Mr. Dacre, and the teapot. I have sent for him. He may have my niece, and the
+      small house by the mill. It will be understood that the match was my idea.
+      """
+  }
+
   if would_consent(mind) {
     return """
       I have sent for Mr. Dacre. He may have my niece, and the small house by the mill. It will be

@@ -187,8 +187,9 @@ const approved_letters: [u8] = embed "golden/letters.txt"
 
 test "however a remark is caught, the letter has the approved words for what was concluded" {
   writer = each(Guest.all)
+  thinks_you_engaged: List<(Remark, Str)> = [(:deny, "-M"), (:explain, "MMM")]
   var lines = List<Text>()
-  for earlier in histories {
+  for earlier in histories + [thinks_you_engaged] {
     for remark in Remark.all {
       for pieces in hearings(remark) {
         for line in labelled_letter(mind(writer, earlier + [(remark, pieces)])) {

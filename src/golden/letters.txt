@@ -140,6 +140,7 @@ Crewe, scrap: That is not a sentence. I shall speak to your governess.
 Crewe, silence: You troubled me with little conversation. I wish that it were commoner.
 Crewe, closing: My niece is off her food. If you learn the reason, you will inform me.
 Crewe, closing: I have sent for Mr. Dacre. He may have my niece, and the small house by the mill. It will be understood that the match was my idea.
+Crewe, closing: You must give up Mr. Dacre, and the teapot. I have sent for him. He may have my niece, and the small house by the mill. It will be understood that the match was my idea.
 Crewe, closing: My niece shall not throw herself away on a fortune hunter. She leaves on Friday for her cousins in Caithness, where there is no post.
 Crewe, signature: Augusta Crewe
 
