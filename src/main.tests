@@ -468,3 +468,15 @@ test "her offer stands if she forbids the match, or has yet to hear of it" with 
     expect evening(:aunt, input).contains("I shall send a very small teapot. {closing}")
   })
 }
+
+test "people says that Lady Crewe can forgive a slight, and she does" with scenarios {
+  with_game(() => {
+    printed = evening(:haste, "people\npraise\nwait 13\nexplain\npraise\nvouch\n")
+    expect printed.contains("“You dance shockingly …” and lowers the temperature of the room.")
+    expect printed.contains("He may have my niece")
+    expect printed.contains(
+      "Lady Crewe Miss Bell's aunt and guardian. She suspects Mr. Dacre of hunting a fortune, and "
+        + "she forgives a slight only for a whole compliment. Captain Ashby"
+    )
+  })
+}
