@@ -37,7 +37,7 @@ table portrait(guest: Guest) -> Str {
   :gore  => "Deaf since the artillery. He hears only while he has your hand."
   :eames => "The curate. Nothing short of rudeness or a rival will discourage him, and you would never be rude in a whole sentence."
   :fitch => "She hears one place further than anyone else, and tells it all. She might be discreet for someone who had been discreet for her."
-  :crewe => "Miss Bell's aunt and guardian. She suspects Mr. Dacre of hunting a fortune, and she never forgives a slight."
+  :crewe => "Miss Bell's aunt and guardian. She suspects Mr. Dacre of hunting a fortune, and she forgives a slight only for a whole compliment."
   :ashby => "Of His Majesty's Navy. He has heard the report and seen the letter, and will believe nothing tender until both are answered."
 }
 
