@@ -480,3 +480,18 @@ test "people says that Lady Crewe can forgive a slight, and she does" with scena
     )
   })
 }
+
+test "look and an empty line show the murmur again, if the turn had one" with scenarios {
+  with_game(() => {
+    input = "look\n\nwait\nlook\nwait 4\nlook\nback to 3\nlook\ndeny\nlook\nquit\n"
+    printed = run_command("", input: input).stdout
+    expect printed.count("Lady Crewe murmurs, “They tell me that your Mr. Dacre") == 3
+    expect printed.count("Captain Ashby murmurs, “Not engaged!") == 2
+
+    // He says this once as you wait through turn 3, and twice after you've gone back to it.
+    expect printed.count("Captain Ashby murmurs, “I understand that I am") == 3
+
+    // Mr. Eames murmurs at turn 2, and has nothing new to say at turn 6.
+    expect printed.count("── Turn 6 of 22") == 2 and printed.count("Mr. Eames murmurs") == 2
+  })
+}
