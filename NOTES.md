@@ -29,6 +29,7 @@
 14. Nothing is shown, heard or hinted of a turn after the last, even after going back.
 15. When a letter or the epilogue gives Mr. Dacre to Miss Bell, it doesn't leave him promised to me:
     Lady Crewe takes back her own word, and the epilogue releases him from his.
+16. `look` shows just what I saw on arriving at this turn, and changes nothing that's printed later.
 
 ## Other rules
 - Guests respond when a sentence ends, with a gesture, and only the one who then has the player's

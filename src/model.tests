@@ -66,6 +66,7 @@ pub type Model {
   last_murmurs: Map<Guest, Text> = Map(),
   arrivals: List<Arrival> = [],  // One for each turn so far that no sentence ran into.
   beginnings: List<Int> = [],    // The turn at which each remark or wait that still stands began.
+  turn_shown: List<Text> = [],   // What was printed on arriving at this turn.
   letters_opened: Int = 0,
 }
 
@@ -106,7 +107,7 @@ pub fn Model.reply(edit self, action: Action) -> List<Text> {
     :back_to(turn) if turn <= @turns_danced => @go_back(turn)
     :back_to(turn) => ["You have not danced turn {turn}."]
     :hint | :hint_more => [@hint(action == :hint_more)]
-    :look => @turn()
+    :look => @turn_shown
     :mistype => ["That is not a step that you know. Type help for those that you do."]
   }
 }
@@ -253,7 +254,9 @@ fn Model.turn(edit self) -> List<Text> {
   in_silence = whole[@turns_danced]
   floor =
     floor_lines(in_silence).map(line => line.replace(" of {whole.size}:", " of {@card.size}:"))
-  floor + @murmur() + card_lines(in_silence).first_items(1 + @card.size - @turns_danced)
+  @turn_shown =
+    floor + @murmur() + card_lines(in_silence).first_items(1 + @card.size - @turns_danced)
+  @turn_shown
 }
 
 fn Model.murmur(edit self) -> List<Text> {

@@ -66,8 +66,8 @@ pub fn Session.answer(edit self, command: Command?) -> Page {
   // Unless it's refused, going back always leaves some of the dance to be danced.
   claim if goes_back and comes_of(old @ball, stood) { @ball == old @ball or not @ball.is_over() }
 
-  // A hint changes nothing at all.
-  claim if command is some(:hint | :hint_more) { identical(self, old self) }
+  // A hint or a look changes nothing at all.
+  claim if command is some(:hint | :hint_more | :look) { identical(self, old self) }
 
   // Speaking and waiting take just their own turns, and a wait that's refused takes none.
   claim goes_back

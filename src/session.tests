@@ -223,6 +223,28 @@ test "a detour that's taken back leaves no trace in anything that's printed late
   expect wavering == straight
 }
 
+// In this test, none is a line that wasn't understood.
+test "look shows just what you saw on arriving, and changes nothing that's printed later" (
+  pick: u8,
+  typed: List<Command?>,
+) {
+  programme = programmes[Int(pick) % programmes.size]
+  var straight = Session.new(programme), looking = Session.new(programme)
+  var arrival = looking.begin().lines.join("\n")
+  _ = straight.begin()
+  for command in typed {
+    if looking.ball.is_over() and command?.is_second_thought() != true { continue }
+    turn = looking.ball.turn()
+    page = looking.answer(command)
+    expect page == straight.answer(command)
+    if looking.ball.is_over() { continue }
+    if looking.ball.turn() != turn { arrival = page.lines.join("\n") }
+    for _ in 0..2 {
+      expect reply(edit looking, :look) == "\n{turn_shown(arrival)}"
+    }
+  }
+}
+
 test "a hint is one wrapped paragraph, follows going back and changes nothing" {
   var evening = Session.new(Dance.aunt.in_full())
   _ = reply_after(edit evening, ["wait 2", "wait 8", "explain"])
