@@ -34,7 +34,8 @@
 ## Other rules
 - Guests respond when a sentence ends, with a gesture, and only the one who then has the player's
   hand may touch her. Their murmured replies are for the player alone, come when a turn is shown or
-  waited through, and aren't repeated until they change.
+  waited through, and aren't repeated until they change, except that `look` shows the turn's murmur
+  again.
 - Guests don't notice a repeat, so every gesture has to read true when it's made again.
 - Pieces from separate sentences are never joined together.
 - A sentence that's cut off by the end of the dance stays unfinished, and people make what they can
@@ -76,7 +77,9 @@
 - `--turns` is a wrong option unless it's a whole number, no more than the dance has, and enough for
   a perfect figure (rule 5). The game then prints only one line, on standard error, which names the
   option. For a number that the dance doesn't allow, that line gives the ones that it does.
-- A `wait` for more turns than are left is refused. An empty line shows the turn again.
+- A `wait` for more turns than are left is refused. During the dance, an empty line is a
+  `look`, which shows the turn from its heading to the end of its card, with a murmur just if there
+  was one on arriving. After going back, that means as it was shown on coming back.
 - `back` takes back the latest remark or wait that still stands, however many turns it took.
   `back to 7` returns to the start of turn 7, or to the start of a sentence that was still running
   then. What's left of a wait that it cuts short counts as one wait. The turn reached is shown as on

@@ -9,6 +9,8 @@ pub fn Page.new() -> Page { Page {} }
 
 pub fn Page.line(edit self, text: Str) { @lines.push(text.trim_end()) }
 
+pub fn Page.append(edit self, take rest: Page) { @lines.append(rest.lines) }
+
 // Leaves a blank line, unless there's one already.
 pub fn Page.gap(edit self) {
   if @lines.last() != "" { @lines.push("") }

@@ -18,8 +18,10 @@ const preview_turns = 6
 pub type Session {
   pub readonly ball: Ball,
   pub readonly programme: Programme,
-  pub readonly moves: List<Move> = [],    // Those that haven't been taken back.
-  last_asides: Map<Guest, Text> = Map(),  // Kept so that guests don't repeat themselves.
+  pub readonly moves: List<Move> = [],  // Those that haven't been taken back.
+
+  // What each guest last murmured before this turn, kept so that they don't repeat themselves.
+  last_asides: Map<Guest, Text> = Map(),
 }
   // What has been danced and what's still previewed always make up the dance that was chosen.
   claim @ball.danced + @ball.upcoming == @programme.meetings()
@@ -32,12 +34,14 @@ pub fn Session.new(programme: Programme) -> Session {
   Session { ball: Ball.new(programme), programme }
 }
 
-pub fn Session.begin(edit self) -> Page {
+pub fn Session.begin(self) -> Page {
+  claim result.lines.ends_with(@this_turn().lines)
+
   var page = Page.new()
   story.introduce(edit page, @programme.dance)
   page.paragraph("You have these remarks ready. Type people to learn who is who, or help.")
   screen.list_remarks(edit page)
-  @show_turn(edit page)
+  page.append(@this_turn())
   page
 }
 
@@ -68,6 +72,10 @@ pub fn Session.answer(edit self, command: Command?) -> Page {
 
   // A hint or a look changes nothing at all.
   claim if command is some(:hint | :hint_more | :look) { identical(self, old self) }
+
+  // Any reply that changes something ends with just what a look then shows.
+  claim if command is some(:look) { result == @this_turn() }
+  claim identical(self, old self) or result.lines.ends_with(@this_turn().lines)
 
   // Speaking and waiting take just their own turns, and a wait that's refused takes none.
   claim goes_back
@@ -103,7 +111,7 @@ pub fn Session.answer(edit self, command: Command?) -> Page {
     some(:hint) => page.paragraph(hint(@programme, @moves, :brief))
     some(:hint_more) => page.paragraph(hint(@programme, @moves, :with_next_remark))
     some(:rehearse(remark)) => screen.draw_rehearsal(edit page, @ball.rehearse(remark))
-    some(:look) => @show_turn(edit page)
+    some(:look) => page.append(@this_turn())
     some(:card) => screen.draw_card(edit page, @ball, @ball.upcoming.size)
     some(:remarks) => screen.list_remarks(edit page)
     some(:people) => story.describe_people(edit page)
@@ -129,27 +137,26 @@ pub fn prompt() -> Page {
 
 fn Session.go_on(edit self, edit page: Page, move: Move) {
   @make(edit page, move)
-  @show_turn(edit page)
+  page.append(@this_turn())
 }
 
 // Dances the evening afresh with just the moves that are kept, so the rest can leave no trace.
 fn Session.go_back(edit self, edit page: Page, kept: [Move]) {
   claim @programme == old @programme and @moves == kept and comes_of(@ball, kept)
+  claim page.lines.ends_with(@this_turn().lines)
 
   var afresh = Session.new(@programme), unseen = Page.new()
-  for move in kept {
-    afresh.show_turn(edit unseen)  // A guest who murmured here won't say the same again.
-    afresh.make(edit unseen, move)
-  }
+  for move in kept { afresh.make(edit unseen, move) }
 
   self = afresh
   page.paragraph("You think better of it, and are back at turn {@ball.turn()}.")
-  @show_turn(edit page)
+  page.append(@this_turn())
 }
 
 fn Session.make(edit self, edit page: Page, move: Move) {
   claim if comes_of(old @ball, old @moves) { comes_of(@ball, @moves) }
 
+  @remember_aside(@ball.upcoming[0].partner())  // It was shown with the turn that's now ending.
   match move {
     :say(remark) => @say(edit page, remark)
     :wait(turns) => @wait(edit page, turns)
@@ -201,20 +208,22 @@ fn Session.wait(edit self, edit page: Page, turns: Turns) {
     partner = @ball.wait().partner()
     page.line("You dance with {partner.title}, and say nothing.")
     @let_speak(edit page, partner)
+    @remember_aside(partner)
   }
 }
 
-fn Session.show_turn(edit self, edit page: Page) {
+// What's shown on arriving at a turn, and again at each look.
+fn Session.this_turn(self) -> Page {
   // The floor, the murmur and the top of the card are all of the turn that's danced next.
-  claim before screen.draw_floor(_, shown) { (old @ball).upcoming.first() == shown }
-  claim before Session.let_speak(_, _, guest) { (old @ball).upcoming.first()?.partner() == guest }
-  claim before screen.draw_card(_, shown, _) { shown == old @ball }
-  claim (old @ball).is_over() or (screen.draw_floor called and screen.draw_card called)
-  claim @ball == old @ball
+  claim before screen.draw_floor(_, shown) { @ball.upcoming.first() == shown }
+  claim before Session.let_speak(_, _, guest) { @ball.upcoming.first()?.partner() == guest }
+  claim before screen.draw_card(_, shown, _) { shown == @ball }
+  claim @ball.is_over() or (screen.draw_floor called and screen.draw_card called)
 
+  var page = Page.new()
   meeting = @ball.upcoming.first() else {
     page.paragraph("The fiddles stop, the candles are put out, and the carriages are called.")
-    return
+    return page
   }
 
   last_turn = @ball.danced.size + @ball.upcoming.size
@@ -224,28 +233,28 @@ fn Session.show_turn(edit self, edit page: Page) {
   page.gap()
   @let_speak(edit page, meeting.partner())
   screen.draw_card(edit page, @ball, preview_turns)
+  page
 }
 
-fn Session.let_speak(edit self, edit page: Page, partner: Guest) {
+fn Session.let_speak(self, edit page: Page, partner: Guest) {
   claim before Page.prose(_, text, _) {
-    text == "{partner.title} murmurs, “{aside(Mind.of(partner, (old @ball).snatches(partner)))}”"
+    text == "{partner.title} murmurs, “{aside(Mind.of(partner, @ball.snatches(partner)))}”"
   }
 
   mind = @ball.mind(partner)
   words = aside(mind)
   if @last_asides.get(partner) == words { return }
-  @last_asides[partner] = words
   page.prose("{partner.title} murmurs, “{words}”", "  ")
+}
+
+fn Session.remember_aside(edit self, partner: Guest) {
+  mind = @ball.mind(partner)
+  @last_asides[partner] = aside(mind)
 }
 
 // Nothing calls this. It states that a murmur, and whether it's made at all, depends on what that
 // guest has caught and last murmured, and on nothing else that was said or danced.
-pub fn murmurs_rest_on_own_ears(
-  take one: Session,
-  take other: Session,
-  page: Page,
-  guest: Guest,
-) -> Bool {
+pub fn murmurs_rest_on_own_ears(one: Session, other: Session, page: Page, guest: Guest) -> Bool {
   require one.ball.snatches(guest) == other.ball.snatches(guest)
   require one.last_asides.get(guest) == other.last_asides.get(guest)
   claim result

@@ -231,7 +231,6 @@ test "look shows just what you saw on arriving, and changes nothing that's print
   programme = programmes[Int(pick) % programmes.size]
   var straight = Session.new(programme), looking = Session.new(programme)
   var arrival = looking.begin().lines.join("\n")
-  _ = straight.begin()
   for command in typed {
     if looking.ball.is_over() and command?.is_second_thought() != true { continue }
     turn = looking.ball.turn()
