@@ -1,12 +1,7 @@
 # Notes
 
 ## Open questions
-- **Should `--turns` allow a dance that's too short to be won?** The ticket for it refuses only
-  values below 1 or above the dance's length. But no play earns a perfect figure in fewer than 18
-  turns of Haste to the Wedding, 15 of My Lady's Displeasure or 19 of The Magpie, and rule 5 says
-  that every dance can be won. The ticket doesn't name that rule, so it stands, and those lengths
-  are refused too. To allow them, rule 5 would have to be about whole dances only, and `hint` would
-  need new words for a perfect figure, or a Captain, that was never within reach.
+None.
 
 ## Rules that must always hold
 1. Every figure leaves exactly one dancer in each place. Nobody is lost or doubled.
@@ -75,8 +70,9 @@
   whole dance ends. The headings, the card, `try`, waiting, going back and hints all go by the
   shorter dance. Giving the full length is the same as leaving the option out.
 - `--turns` is a wrong option unless it's a whole number, no more than the dance has, and enough for
-  a perfect figure (rule 5). The game then prints only one line, on standard error, which names the
-  option. For a number that the dance doesn't allow, that line gives the ones that it does.
+  a perfect figure (rule 5), even if the Captain alone could be won in fewer. The game then prints
+  only one line, on standard error, which names the option. For a number that the dance doesn't
+  allow, that line gives the ones that it does.
 - A `wait` for more turns than are left is refused. During the dance, an empty line is a
   `look`, which shows the turn from its heading to the end of its card, with a murmur just if there
   was one on arriving. After going back, that means as it was shown on coming back.
