@@ -72,6 +72,10 @@ doesn't begin, and exits with 2.
 - **Time.** A sentence takes a turn for each piece, until it or the dance ends, and `wait` takes
   just the turns asked for. No other command takes any, and nor does a refused `wait` or a line that
   isn't understood. Only going back gives any back.
+- **Looking again.** `look` changes nothing. It shows the very lines that ended the reply that
+  brought you to this turn, whether you spoke, waited or went back, or that ended the opening page.
+  That those lines begin with the turn's heading, and have a murmur just when it's new, is only
+  tested.
 - **Going back.** `back` takes back just the latest remark or wait. `back to` keeps all that came
   before that turn, or before a sentence that was running then. Afterward, the turn and all that
   each guest has caught are just what the remaining remarks and waits would give. So nothing that
@@ -90,6 +94,11 @@ doesn't begin, and exits with 2.
   one of those two caught her name, and nobody who has learned her secret forgets it. When Mr. Dacre
   stops sending his letters by you, which verdict is given (even "A perfect figure"), and the words
   that tell each ending, are only tested.
+- **One bride for Mr. Dacre.** If Lady Crewe consents in her letter while she believes that you're
+  engaged to him, its last paragraph begins by telling you to give him up. If Miss Bell marries
+  while he believes it himself, her item for the epilogue ends with his release, and otherwise
+  nothing is added to it. That Lady Crewe says so in no other letter, and that the item is put into
+  the epilogue, are only tested.
 
 For all of these, three things are only tested:
 - Reading the options and what you type, and passing them on to the game.
@@ -108,6 +117,8 @@ These are tried in every case:
 - No gesture touches you, unless that guest has your hand as the sentence ends.
 - No gesture has a word such as "first" or "never", which a repeat would make untrue.
 - The epilogue's words for each ending.
+- Lady Crewe's letter never gives Mr. Dacre to two women, after any four of seven things that bear
+  on the match, in any order.
 - Each dance can reach the happiest ending, and silence doesn't. The solutions are in the tests,
   so don't look there before you play.
 - Which lengths `--turns` allows for each dance, and that silence wins at none of them.
@@ -117,6 +128,10 @@ These are tried on examples or on generated games:
   who hears from the printed card. It plays each remark at each turn of each dance, and longer
   games, with going back and hints at any prompt. At each shorter length, it plays each remark at
   the last three turns, and there are longer games of shortened dances too.
+- `look` prints just what was shown on arriving, and changes nothing that's printed later.
+- The epilogue releases Mr. Dacre just when it marries him and his letter says that he's bound.
+- What `people` says of the General's hearing, and of what will move the Captain, Lady Crewe, Mrs.
+  Fitch and Mr. Eames, agrees with what they do.
 - A detour that's taken back changes nothing that's printed later.
 - Typing what the hints say, including going back to the turn that one names, ends in "A perfect
   figure". Late in a dance, the search agrees with dancing every way of finishing it.
