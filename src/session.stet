@@ -254,7 +254,12 @@ fn Session.remember_aside(edit self, partner: Guest) {
 
 // Nothing calls this. It states that a murmur, and whether it's made at all, depends on what that
 // guest has caught and last murmured, and on nothing else that was said or danced.
-pub fn murmurs_rest_on_own_ears(one: Session, other: Session, page: Page, guest: Guest) -> Bool {
+pub fn murmurs_rest_on_own_ears(
+  take one: Session,
+  take other: Session,
+  page: Page,
+  guest: Guest,
+) -> Bool {
   require one.ball.snatches(guest) == other.ball.snatches(guest)
   require one.last_asides.get(guest) == other.last_asides.get(guest)
   claim result
