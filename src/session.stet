@@ -55,6 +55,7 @@ pub fn Session.answer(edit self, command: Command?) -> Page {
   claim command is some(:say(_) | :wait(_) | :wait_to_end) or goes_back or @ball == old @ball
 
   // A remark or a wait stands until it's taken back, and only what stands has been danced or heard.
+  // Any other command, such as a hint or a look, changes nothing at all.
   spec stood = old @moves
   claim @programme == old @programme
   claim if comes_of(old @ball, stood) { comes_of(@ball, @moves) }
@@ -64,14 +65,11 @@ pub fn Session.answer(edit self, command: Command?) -> Page {
     some(:wait_to_end) => @moves == stood + [Move.wait(left)]
     some(:back) if not stood.is_empty() => @moves == stood[..stood.size - 1]
     some(:back_to(turn)) if turn < (old @ball).turn() => @moves == made_before(stood, turn)
-    else => identical(@ball, old @ball) and @moves == stood
+    else => identical(self, old self)
   }
 
   // Unless it's refused, going back always leaves some of the dance to be danced.
   claim if goes_back and comes_of(old @ball, stood) { @ball == old @ball or not @ball.is_over() }
-
-  // A hint or a look changes nothing at all.
-  claim if command is some(:hint | :hint_more | :look) { identical(self, old self) }
 
   // Any reply that changes something ends with just what a look then shows.
   claim if command is some(:look) { result == @this_turn() }
