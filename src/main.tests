@@ -495,3 +495,86 @@ test "look and an empty line show the murmur again, if the turn had one" with sc
     expect printed.count("── Turn 6 of 22") == 2 and printed.count("Mr. Eames murmurs") == 2
   })
 }
+
+test "short forms and loose typing get the same replies as the commands in full" with scenarios {
+  with_game(() => {
+    short =
+      run_command("-d aunt", input: "?\nr\nt 4\nw 2\n  Say  EXPLAIN \nl\nc\n4\npirouette\nw\n")
+    in_full = "help\nremarks\ntry beg\nwait 2\nexplain\nlook\ncard\nbeg\npirouette\nwait\nquit\n"
+    expect short == run_command("--dance aunt", input: in_full) and short.exit_code == 0
+    expect short.stdout.contains(
+      "Lady Crewe would catch “I beg you will not go away and forget me.”"
+    )
+    expect short.stdout.contains("Ashby catches it all, and glances at the clock as at an enemy.")
+    expect short.stdout.count("── Turn 6 of 21") == 2 and short.stdout.contains("── Turn 9 of 21")
+  })
+}
+
+test "a Captain who is begged to stay does, though he is still mistaken" with scenarios {
+  with_game(() => {
+    printed = evening(:haste, "wait 11\ndeny\nwait 7\nbeg\n")
+    expect printed.contains("There is much about Mr. Dacre that I do not understand. But you asked")
+    expect printed.ends_with(
+      "* The Captain stays a week. Much may be said in a week, sitting down. "
+        + "* Miss Bell's secret is safe, but the letters now go by the carrier. "
+        + "* Mr. Eames is accepted by the fourth Miss Pratt. "
+        + "The music has stopped, but the dance is not quite over."
+    )
+  })
+}
+
+test "a Captain who was told too early that he's loved stays, once he knows the truth"
+    with scenarios {
+  with_game(() => {
+    printed = evening(:aunt, "wait 5\ndeny\nwait 2\nlove\nexplain\nwait all\n")
+    expect printed.contains("“You said a thing before, when I could not believe it. I could now.”")
+    expect printed.contains("I should like to walk with you somewhere without a band.")
+    expect printed.contains("* The Captain stays a week.")
+    expect printed.ends_with("The music has stopped, but the dance is not quite over.")
+  })
+}
+
+test "Mrs. Fitch keeps Miss Bell's secret once her own is safe" with scenarios {
+  with_game(() => {
+    printed = evening(:magpie, "wait 3\ndeny\ndeny\nwait 4\nexplain\nsecret\nlove\nwait all\n")
+    expect printed.contains("Mrs. Fitch catches it all, and is, for a whole bar, silent.")
+    expect printed.contains("As to Miss Bell, one good turn deserves another.")
+    expect printed.contains("* Miss Bell's secret is safe, and you are still carrying the letters.")
+    expect printed.ends_with("Handsomely danced. A bolder woman might have made it two weddings.")
+  })
+}
+
+test "you can win the Captain and still have to hear Mr. Eames out" with scenarios {
+  with_game(() => {
+    expect evening(:haste, "wait 8\ndeny\nexplain\nlove\nwait all\n").ends_with(
+      "* You go down to the gate without your bonnet, and are married in June. "
+        + "* Miss Bell's secret is safe, and you are still carrying the letters. "
+        + "* Mr. Eames proposes for three hours, and takes your refusal as encouragement. "
+        + "Happily danced, but for one long afternoon. "
+        + "For a harder evening, ask for My Lady's Displeasure: --dance aunt"
+    )
+  })
+}
+
+test "an unwilling aunt who hears it from you sends Miss Bell away, whatever the Captain does"
+    with scenarios {
+  (input, verdict) = each(
+    (
+      "wait 2\nexplain\nwait 5\ndeny\nexplain\nwait 2\nlove\nwait all\n",
+      "You have your happiness, and your friend has paid for it.",
+    ),
+    ("explain\nwait 5\nexplain\nwait all\n", "It might have been better to sit this one out."),
+  )
+  with_game(() => {
+    printed = evening(:magpie, input)
+    expect printed.contains("Lady Crewe murmurs, “My niece, and a fortune hunter!")
+    expect printed.contains("sent to Caithness, on the strength of what her aunt heard you say.")
+    expect printed.ends_with(verdict)
+  })
+}
+
+test "a length is refused though the Captain alone could be won in it" with scenarios {
+  with_game(() => {
+    expect refusal("--dance aunt --turns 14").contains("from 15 to 21")
+  })
+}
