@@ -1,13 +1,13 @@
 // A plain version of the evening, which says what each reply should be. It has no Ball: who hears
 // each turn is read from the card that the game prints when the player keeps silent. It borrows the
 // guests' lines, their way of thinking and the search for hints, which have their own tests.
-import ./asides { aside }
 import ./cast { Guest }
 import ./dances { Dance, Programme }
 import ./helpers { play_choices }
 import ./letters { letter }
 import ./minds { Mind }
 import ./morning { epilogue }
+import ./murmurs { murmur }
 import ./outcome { Outcome, is_put_off, romance, shuns_you, suit }
 import ./reactions { gesture_on }
 import ./reading { CardRow, card_lines, floor_lines, printed_turns, read_card, unwrapped }
@@ -261,7 +261,7 @@ fn Model.turn(edit self) -> List<Text> {
 
 fn Model.murmur(edit self) -> List<Text> {
   partner = @card[@turns_danced].partner
-  words: Text = aside(@mind(partner))
+  words: Text = murmur(@mind(partner))
   if @last_murmurs.get(partner) == words { return [] }
   @last_murmurs[partner] = words
   ["{partner.title} murmurs, “{words}”"]

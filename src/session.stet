@@ -1,5 +1,4 @@
 // The evening as a dialogue: each command gets a page in reply.
-import ./asides { aside }
 import ./ball { Ball }
 import ./cast { Guest }
 import ./commands { Command, Turns }
@@ -7,6 +6,7 @@ import ./dances { Programme }
 import ./hints { hint }
 import ./minds { Mind, is_whole }
 import ./moves { Move, comes_of, made_before }
+import ./murmurs { murmur }
 import ./page { Page }
 import ./reactions { Reaction, reaction }
 import ./remarks { Remark, caught_by }
@@ -21,7 +21,7 @@ pub type Session {
   pub readonly moves: List<Move> = [],  // Those that haven't been taken back.
 
   // What each guest last murmured before this turn, kept so that they don't repeat themselves.
-  last_asides: Map<Guest, Text> = Map(),
+  last_murmurs: Map<Guest, Text> = Map(),
 }
   // What has been danced and what's still previewed always make up the dance that was chosen.
   claim @ball.danced + @ball.upcoming == @programme.meetings()
@@ -154,7 +154,7 @@ fn Session.go_back(edit self, edit page: Page, kept: [Move]) {
 fn Session.make(edit self, edit page: Page, move: Move) {
   claim if comes_of(old @ball, old @moves) { comes_of(@ball, @moves) }
 
-  @remember_aside(@ball.upcoming[0].partner())  // It was shown with the turn that's now ending.
+  @remember_murmur(@ball.upcoming[0].partner())  // It was shown with the turn that's now ending.
   match move {
     :say(remark) => @say(edit page, remark)
     :wait(turns) => @wait(edit page, turns)
@@ -206,7 +206,7 @@ fn Session.wait(edit self, edit page: Page, turns: Turns) {
     partner = @ball.wait().partner()
     page.line("You dance with {partner.title}, and say nothing.")
     @let_speak(edit page, partner)
-    @remember_aside(partner)
+    @remember_murmur(partner)
   }
 }
 
@@ -236,18 +236,18 @@ fn Session.this_turn(self) -> Page {
 
 fn Session.let_speak(self, edit page: Page, partner: Guest) {
   claim before Page.prose(_, text, _) {
-    text == "{partner.title} murmurs, “{aside(Mind.of(partner, @ball.snatches(partner)))}”"
+    text == "{partner.title} murmurs, “{murmur(Mind.of(partner, @ball.snatches(partner)))}”"
   }
 
   mind = @ball.mind(partner)
-  words = aside(mind)
-  if @last_asides.get(partner) == words { return }
+  words = murmur(mind)
+  if @last_murmurs.get(partner) == words { return }
   page.prose("{partner.title} murmurs, “{words}”", "  ")
 }
 
-fn Session.remember_aside(edit self, partner: Guest) {
+fn Session.remember_murmur(edit self, partner: Guest) {
   mind = @ball.mind(partner)
-  @last_asides[partner] = aside(mind)
+  @last_murmurs[partner] = murmur(mind)
 }
 
 // Nothing calls this. It states that a murmur, and whether it's made at all, depends on what that
@@ -259,7 +259,7 @@ pub fn murmurs_rest_on_own_ears(
   guest: Guest,
 ) -> Bool {
   require one.ball.snatches(guest) == other.ball.snatches(guest)
-  require one.last_asides.get(guest) == other.last_asides.get(guest)
+  require one.last_murmurs.get(guest) == other.last_murmurs.get(guest)
   claim result
 
   var ones = copy page, others = copy page

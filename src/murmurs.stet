@@ -3,7 +3,7 @@
 import ./minds { Mind }
 import ./outcome { is_put_off, means_to_tell, shuns_you, suit, would_consent }
 
-pub fn aside(mind: Mind) -> Str {
+pub fn murmur(mind: Mind) -> Str {
   match mind.owner {
     :ashby => captain(mind)
     :bell => friend(mind)
