@@ -1,7 +1,47 @@
 // What a guest murmurs on taking the player's hand, too low for anyone else to hear. It's their
 // side of the conversation, and it hints at what they still need to be told.
+import ./ball { Ball }
+import ./cast { Guest }
 import ./minds { Mind }
 import ./outcome { is_put_off, means_to_tell, shuns_you, suit, would_consent }
+import ./page { Page }
+
+// What each guest last murmured, kept so that they don't repeat themselves.
+pub type Murmurs { latest: Map<Guest, Text> = Map() }
+
+pub fn Murmurs.new() -> Murmurs { Murmurs {} }
+
+// Returns an empty page if the guest would only repeat what was last remembered of them.
+pub fn Murmurs.if_new(self, ball: Ball, guest: Guest) -> Page {
+  claim before Page.prose(_, text, _) {
+    text == "{guest.title} murmurs, “{murmur(Mind.of(guest, ball.snatches(guest)))}”"
+  }
+
+  var page = Page.new()
+  mind = ball.mind(guest)
+  words = murmur(mind)
+  if @latest.get(guest) != words { page.prose("{guest.title} murmurs, “{words}”", "  ") }
+  page
+}
+
+pub fn Murmurs.remember(edit self, ball: Ball, guest: Guest) {
+  mind = ball.mind(guest)
+  @latest[guest] = murmur(mind)
+}
+
+// A murmur, and whether it's made at all, depends on what that guest has caught and last murmured,
+// and on nothing else that was said or danced.
+pub proof fn murmurs_rest_on_own_ears(
+  one: Ball,
+  heard: Murmurs,
+  other: Ball,
+  other_heard: Murmurs,
+  guest: Guest,
+) {
+  require one.snatches(guest) == other.snatches(guest)
+  require heard.latest.get(guest) == other_heard.latest.get(guest)
+  claim heard.if_new(one, guest) == other_heard.if_new(other, guest)
+}
 
 pub fn murmur(mind: Mind) -> Str {
   match mind.owner {

@@ -4,9 +4,9 @@ import ./cast { Guest }
 import ./commands { Command, Turns }
 import ./dances { Programme }
 import ./hints { hint }
-import ./minds { Mind, is_whole }
+import ./minds { is_whole }
 import ./moves { Move, comes_of, made_before }
-import ./murmurs { murmur }
+import ./murmurs { Murmurs }
 import ./page { Page }
 import ./reactions { Reaction, reaction }
 import ./remarks { Remark, caught_by }
@@ -20,8 +20,8 @@ pub type Session {
   pub readonly programme: Programme,
   pub readonly moves: List<Move> = [],  // Those that haven't been taken back.
 
-  // What each guest last murmured before this turn, kept so that they don't repeat themselves.
-  last_murmurs: Map<Guest, Text> = Map(),
+  // This turn's murmur is remembered only once the turn is over, so that a look shows it again.
+  murmurs: Murmurs = Murmurs.new(),
 }
   // What has been danced and what's still previewed always make up the dance that was chosen.
   claim @ball.danced + @ball.upcoming == @programme.meetings()
@@ -154,7 +154,8 @@ fn Session.go_back(edit self, edit page: Page, kept: [Move]) {
 fn Session.make(edit self, edit page: Page, move: Move) {
   claim if comes_of(old @ball, old @moves) { comes_of(@ball, @moves) }
 
-  @remember_murmur(@ball.upcoming[0].partner())  // It was shown with the turn that's now ending.
+  // This turn's murmur was shown on arriving, so a wait mustn't show it again.
+  @murmurs.remember(@ball, @ball.upcoming[0].partner())
   match move {
     :say(remark) => @say(edit page, remark)
     :wait(turns) => @wait(edit page, turns)
@@ -205,8 +206,8 @@ fn Session.wait(edit self, edit page: Page, turns: Turns) {
 
     partner = @ball.wait().partner()
     page.line("You dance with {partner.title}, and say nothing.")
-    @let_speak(edit page, partner)
-    @remember_murmur(partner)
+    page.append(@murmurs.if_new(@ball, partner))
+    @murmurs.remember(@ball, partner)
   }
 }
 
@@ -214,7 +215,10 @@ fn Session.wait(edit self, edit page: Page, turns: Turns) {
 fn Session.this_turn(self) -> Page {
   // The floor, the murmur and the top of the card are all of the turn that's danced next.
   claim before screen.draw_floor(_, shown) { @ball.upcoming.first() == shown }
-  claim before Session.let_speak(_, _, guest) { @ball.upcoming.first()?.partner() == guest }
+  claim before Murmurs.if_new(_, ball, guest) {
+    ball == @ball and @ball.upcoming.first()?.partner() == guest
+  }
+
   claim before screen.draw_card(_, shown, _) { shown == @ball }
   claim @ball.is_over() or (screen.draw_floor called and screen.draw_card called)
 
@@ -229,41 +233,7 @@ fn Session.this_turn(self) -> Page {
   page.line("The caller: “{meeting.step.call}”")
   screen.draw_floor(edit page, meeting)
   page.gap()
-  @let_speak(edit page, meeting.partner())
+  page.append(@murmurs.if_new(@ball, meeting.partner()))
   screen.draw_card(edit page, @ball, preview_turns)
   page
-}
-
-fn Session.let_speak(self, edit page: Page, partner: Guest) {
-  claim before Page.prose(_, text, _) {
-    text == "{partner.title} murmurs, “{murmur(Mind.of(partner, @ball.snatches(partner)))}”"
-  }
-
-  mind = @ball.mind(partner)
-  words = murmur(mind)
-  if @last_murmurs.get(partner) == words { return }
-  page.prose("{partner.title} murmurs, “{words}”", "  ")
-}
-
-fn Session.remember_murmur(edit self, partner: Guest) {
-  mind = @ball.mind(partner)
-  @last_murmurs[partner] = murmur(mind)
-}
-
-// Nothing calls this. It states that a murmur, and whether it's made at all, depends on what that
-// guest has caught and last murmured, and on nothing else that was said or danced.
-pub fn murmurs_rest_on_own_ears(
-  take one: Session,
-  take other: Session,
-  page: Page,
-  guest: Guest,
-) -> Bool {
-  require one.ball.snatches(guest) == other.ball.snatches(guest)
-  require one.last_murmurs.get(guest) == other.last_murmurs.get(guest)
-  claim result
-
-  var ones = copy page, others = copy page
-  one.let_speak(edit ones, guest)
-  other.let_speak(edit others, guest)
-  ones == others
 }
