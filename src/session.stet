@@ -97,11 +97,11 @@ pub fn Session.answer(edit self, command: Command?) -> Page {
 
   var page = Page.new()
   match command {
-    some(:say(remark)) => @go_on(edit page, :say(remark))
-    some(:wait(turns)) if turns <= @ball.upcoming.size => @go_on(edit page, :wait(turns))
+    some(:say(remark)) => @go_forward(edit page, :say(remark))
+    some(:wait(turns)) if turns <= @ball.upcoming.size => @go_forward(edit page, :wait(turns))
     some(:wait(_)) =>
       page.paragraph("The dance has only {@ball.upcoming.size.with_noun("turn", "turns")} left.")
-    some(:wait_to_end) => @go_on(edit page, :wait(@ball.upcoming.size))
+    some(:wait_to_end) => @go_forward(edit page, :wait(@ball.upcoming.size))
     some(:back) if @moves.is_empty() => page.paragraph("There is nothing to take back.")
     some(:back) => @go_back(edit page, copy @moves[..@moves.size - 1])
     some(:back_to(turn)) if turn < @ball.turn() => @go_back(edit page, made_before(@moves, turn))
@@ -133,8 +133,9 @@ pub fn prompt() -> Page {
   page
 }
 
-fn Session.go_on(edit self, edit page: Page, move: Move) {
-  @make(edit page, move)
+// Dances a move that the player has just typed, and shows the turn that it leads to.
+fn Session.go_forward(edit self, edit page: Page, move: Move) {
+  @dance_move(edit page, move)
   page.append(@this_turn())
 }
 
@@ -144,14 +145,15 @@ fn Session.go_back(edit self, edit page: Page, kept: [Move]) {
   claim page.lines.ends_with(@this_turn().lines)
 
   var afresh = Session.new(@programme), unseen = Page.new()
-  for move in kept { afresh.make(edit unseen, move) }
+  for move in kept { afresh.dance_move(edit unseen, move) }
 
   self = afresh
   page.paragraph("You think better of it, and are back at turn {@ball.turn()}.")
   page.append(@this_turn())
 }
 
-fn Session.make(edit self, edit page: Page, move: Move) {
+// Dances and records a move, but shows no turn, since going back replays moves through this too.
+fn Session.dance_move(edit self, edit page: Page, move: Move) {
   claim if comes_of(old @ball, old @moves) { comes_of(@ball, @moves) }
 
   // This turn's murmur was shown on arriving, so a wait mustn't show it again.
@@ -228,8 +230,7 @@ fn Session.this_turn(self) -> Page {
     return page
   }
 
-  last_turn = @ball.danced.size + @ball.upcoming.size
-  page.heading("Turn {@ball.turn()} of {last_turn}: {meeting.figure.title}")
+  page.heading("Turn {@ball.turn()} of {@programme.last_turn}: {meeting.figure.title}")
   page.line("The caller: “{meeting.step.call}”")
   screen.draw_floor(edit page, meeting)
   page.gap()
