@@ -49,16 +49,12 @@ pub fn Session.begin(self) -> Page {
 pub fn Session.answer(edit self, command: Command?) -> Page {
   require not @ball.is_over() or command?.is_second_thought() == true
 
-  // Only speaking, waiting and going back move the dance.
-  spec left = (old @ball).upcoming.size
   spec goes_back = command is some(:back | :back_to(_))
-  claim command is some(:say(_) | :wait(_) | :wait_to_end) or goes_back or @ball == old @ball
-
-  // A remark or a wait stands until it's taken back, and only what stands has been danced or heard.
-  // Any other command, such as a hint or a look, changes nothing at all.
+  spec left = (old @ball).upcoming.size
   spec stood = old @moves
+
+  // The moves. A remark or a wait stands until it's taken back, and nothing else changes anything.
   claim @programme == old @programme
-  claim if comes_of(old @ball, stood) { comes_of(@ball, @moves) }
   claim match command {
     some(:say(remark)) => @moves == stood + [Move.say(remark)]
     some(:wait(turns)) if turns <= left => @moves == stood + [Move.wait(turns)]
@@ -68,32 +64,15 @@ pub fn Session.answer(edit self, command: Command?) -> Page {
     else => identical(self, old self)
   }
 
-  // Unless it's refused, going back always leaves some of the dance to be danced.
+  // The ball. Only what stands has been danced or heard, and going back leaves some turns to dance.
+  claim if comes_of(old @ball, stood) { comes_of(@ball, @moves) }
   claim if goes_back and comes_of(old @ball, stood) { @ball == old @ball or not @ball.is_over() }
+  claim goes_back or takes_its_own_turns(command, old @ball, @ball)
+  claim goes_back or adds_just_what_is_caught(command, old @ball, @ball)
 
-  // Any reply that changes something ends with just what a look then shows.
+  // The reply. If it changes anything, it ends with just what a look then shows.
   claim if command is some(:look) { result == @this_turn() }
   claim identical(self, old self) or result.lines.ends_with(@this_turn().lines)
-
-  // Speaking and waiting take just their own turns, and a wait that's refused takes none.
-  claim goes_back
-    or @ball.upcoming.size == match command {
-      some(:say(remark)) => max(left - remark.pieces.size, 0)
-      some(:wait(turns)) if turns <= left => left - turns
-      some(:wait_to_end) => 0
-      else => left
-    }
-
-  // A guest gains just what they catch of a remark, and nothing from any other command.
-  claim goes_back or every guest: Guest {
-    if command is some(:say(remark))
-        and caught_by(guest, remark, (old @ball).upcoming.first_items(remark.pieces.size))
-          is some(snatch) {
-      @ball.snatches(guest) == (old @ball).snatches(guest) + [snatch]
-    } else {
-      @ball.snatches(guest) == (old @ball).snatches(guest)
-    }
-  }
 
   var page = Page.new()
   match command {
@@ -119,6 +98,30 @@ pub fn Session.answer(edit self, command: Command?) -> Page {
   }
 
   page
+}
+
+// Speaking and waiting take just their own turns, and a wait that's refused takes none.
+spec fn takes_its_own_turns(command: Command?, before: Ball, after: Ball) -> Bool {
+  left = before.upcoming.size
+  after.upcoming.size == match command {
+    some(:say(remark)) => max(left - remark.pieces.size, 0)
+    some(:wait(turns)) if turns <= left => left - turns
+    some(:wait_to_end) => 0
+    else => left
+  }
+}
+
+// A guest gains just what they catch of a remark, and nothing from any other command.
+spec fn adds_just_what_is_caught(command: Command?, before: Ball, after: Ball) -> Bool {
+  every guest: Guest {
+    if command is some(:say(remark))
+        and caught_by(guest, remark, before.upcoming.first_items(remark.pieces.size))
+          is some(snatch) {
+      after.snatches(guest) == before.snatches(guest) + [snatch]
+    } else {
+      after.snatches(guest) == before.snatches(guest)
+    }
+  }
 }
 
 pub fn prompt() -> Page {
