@@ -1,15 +1,14 @@
 // A Word Between Figures: a conversation in the course of a country dance.
 import cli
 import io
-import ./ball { Ball }
 import ./cast { Guest }
 import ./commands { Command }
 import ./dances { Dance, Programme }
+import ./lengths
 import ./morning
 import ./moves { comes_of }
 import ./outcome { Outcome }
 import ./page { Page }
-import ./search { prospect }
 import ./session { Session }
 
 // Clear up a misunderstanding in the course of one country dance.
@@ -20,23 +19,12 @@ data Options {
 
 Options is cli.Cli { dance as "-d --dance", turns as "--turns N" }
 
-// Every dance can be won, so one that would be too short for a perfect figure isn't offered.
-fn shorten(dance: Dance, last_turn: Int) -> Programme? {
-  claim if result is some(chosen) { chosen.dance == dance and chosen.last_turn == last_turn }
-  claim (result is not none)
-    == (1 <= last_turn <= dance.meetings().size
-      and prospect(Ball.new(Programme { dance, last_turn }), :perfect_figure) != :out_of_reach)
+fn chosen_programme(options: Options) -> Programme {
+  turns = options.turns else return options.dance.in_full()
+  if lengths.shorten(options.dance, turns) is some(programme) { return programme }
 
-  if last_turn < 1 or last_turn > dance.meetings().size { return none }
-  programme = Programme { dance, last_turn }
-  if prospect(Ball.new(programme), :perfect_figure) == :out_of_reach { none } else { programme }
-}
-
-fn wrong_turns(dance: Dance) -> cli.Error {
-  most = dance.meetings().size
-  var fewest = most
-  while shorten(dance, fewest - 1) is not none { fewest -= 1 }
-  cli.invalid(
+  (fewest, most) = lengths.shortest_and_longest(options.dance)
+  fail cli.invalid(
     "figures",
     "--turns has to be from {fewest} to {most} for this dance, which can't be won in fewer",
   )
@@ -133,12 +121,7 @@ fn pause(edit input: io.Reader, edit evening: Session, prompt: Str) -> PauseEnd 
 }
 
 fn main() -> u8 {
-  options = cli.read<Options>("figures") catch e { return cli.report(e) }
-  programme = match options.turns {
-    some(turns) => shorten(options.dance, turns) else return cli.report(wrong_turns(options.dance))
-    none => options.dance.in_full()
-  }
-
+  programme = chosen_programme(cli.read<Options>("figures")) catch e { return cli.report(e) }
   play(programme) catch e { return io.report(2, "figures: {e}") }
   0
 }
