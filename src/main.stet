@@ -3,12 +3,14 @@ import cli
 import io
 import ./cast { Guest }
 import ./commands { Command }
+import ./console { ask, print }
 import ./dances { Dance, Programme }
 import ./lengths
 import ./morning
 import ./moves { comes_of }
 import ./outcome { Outcome }
 import ./page { Page }
+import ./prompts
 import ./session { Session }
 
 // Clear up a misunderstanding in the course of one country dance.
@@ -30,16 +32,6 @@ fn chosen_programme(options: Options) -> Programme {
   )
 }
 
-fn print(page: Page) {
-  for line in page.lines { Console.print(line) }
-}
-
-// The end of the input counts as quitting.
-fn read_command(edit input: io.Reader) -> Command? {
-  line = input.read_line() else return :quit
-  commands.parse(line.utf8_lossy())
-}
-
 fn play(programme: Programme) {
   // The letters come only after every turn of the programme, and no other is danced.
   claim before read_post(_, evening, _) { evening.ball.danced == programme.meetings() }
@@ -53,8 +45,12 @@ fn play(programme: Programme) {
     invariant evening.programme == programme and comes_of(evening.ball, evening.moves)
 
     while not evening.ball.is_over() {
-      print(session.prompt())
-      command = read_command(edit input)
+      command: Command? = match ask(edit input, prompts.during_dance()) {
+        :command(typed) => typed
+        :not_understood => none
+        :end_of_input => :quit
+      }
+
       print(evening.answer(command))
       if command == :quit { return }
     }
@@ -80,8 +76,7 @@ fn read_post(edit input: io.Reader, edit evening: Session, dance: Dance) {
     invariant evening.ball == (old evening).ball
 
     if has_input {
-      prompt = "The morning brings a letter from {writer.title}. Press Enter to open it."
-      match pause(edit input, edit evening, prompt) {
+      match pause(edit input, edit evening, prompts.before_letter(writer)) {
         :went_back | :quit => return
         :input_ended => has_input = false
         :other_line => {}
@@ -92,14 +87,14 @@ fn read_post(edit input: io.Reader, edit evening: Session, dance: Dance) {
   }
 
   print(morning.epilogue(dance, Outcome.of(evening.ball)))
-  last_prompt = "Another way? Type back, back to N, hint or quit."
+  last_prompt = prompts.after_epilogue()
   while has_input and pause(edit input, edit evening, last_prompt) == :other_line {}
 }
 
 type PauseEnd = went_back | quit | input_ended | other_line
 
 // Prompts in the morning, and does so again after each reply that leaves the dance over.
-fn pause(edit input: io.Reader, edit evening: Session, prompt: Str) -> PauseEnd {
+fn pause(edit input: io.Reader, edit evening: Session, prompt: Page) -> PauseEnd {
   require evening.ball.is_over()
   proved require comes_of(evening.ball, evening.moves)
   claim evening.programme == (old evening).programme and comes_of(evening.ball, evening.moves)
@@ -108,12 +103,11 @@ fn pause(edit input: io.Reader, edit evening: Session, prompt: Str) -> PauseEnd 
   while evening.ball.is_over() {
     invariant if evening.ball.is_over() { evening.ball == (old evening).ball }
 
-    Console.print("\n{prompt}")
-    line = input.read_line() else return :input_ended
-    match commands.parse(line.utf8_lossy()) {
-      some(:quit) => return :quit
-      some(command) if command.is_second_thought() => print(evening.answer(command))
-      else => return :other_line
+    match ask(edit input, prompt) {
+      :command(:quit) => return :quit
+      :command(command) if command.is_second_thought() => print(evening.answer(command))
+      :command(_) | :not_understood => return :other_line
+      :end_of_input => return :input_ended
     }
   }
 

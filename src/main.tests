@@ -205,7 +205,7 @@ fn expect_as_modelled(programme: Programme, actions: [Action]) {
 // Splits what's printed at each of the dance's prompts.
 fn replies(lines: [Text]) -> List<Text> {
   printed = unwrapped(lines.map(line => line.replace("─", "")))
-  printed.split_text(unwrapped(session.prompt().lines)).map(reply => "{reply.trim()}")
+  printed.split_text(unwrapped(prompts.during_dance().lines)).map(reply => "{reply.trim()}")
 }
 
 test "the General and Mrs. Fitch know nothing of what only the Captain heard" with scenarios {

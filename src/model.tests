@@ -9,11 +9,11 @@ import ./minds { Mind }
 import ./morning { epilogue }
 import ./murmurs { murmur }
 import ./outcome { Outcome, is_put_off, romance, shuns_you, suit }
+import ./prompts
 import ./reactions { gesture_on }
 import ./reading { CardRow, card_lines, floor_lines, printed_turns, read_card, unwrapped }
 import ./remarks { Remark, Snatch }
 import ./search { Prospect, prospect }
-import ./session
 import ./standing { Goal }
 
 pub type ShortWait = Int where 1 <= it <= 4
@@ -83,7 +83,7 @@ pub fn Model.is_over(self) -> Bool { @turns_danced == @card.size }
 pub fn Model.has_read_all(self) -> Bool { @letters_opened == Guest.all.size }
 
 pub fn Model.prompt(self) -> List<Text> {
-  if not @is_over() { return session.prompt().lines }
+  if not @is_over() { return prompts.during_dance().lines }
   writer =
     Guest.all.get(@letters_opened) else return ["Another way? Type back, back to N, hint or quit."]
 

@@ -124,18 +124,6 @@ spec fn adds_just_what_is_caught(command: Command?, before: Ball, after: Ball) -
   }
 }
 
-pub fn prompt() -> Page {
-  var page = Page.new()
-  page.gap()
-  page.line(
-    "Say "
-      + List.filled_by(Remark.all.size, at => "{at + 1} {Remark.all[at].name}").join(", ")
-      + "?"
-  )
-  page.line("Or: try N, wait, back, hint, card, remarks, people, help, quit")
-  page
-}
-
 // Dances a move that the player has just typed, and shows the turn that it leads to.
 fn Session.go_forward(edit self, edit page: Page, move: Move) {
   @dance_move(edit page, move)

@@ -5,6 +5,7 @@ import ./floor { Floor }
 import ./helpers { programmes }
 import ./morning { epilogue }
 import ./outcome { Outcome }
+import ./prompts
 import ./reading { floor_lines, printed_turns, read_card, read_floor, unwrapped }
 import ./remarks { Remark }
 
@@ -146,12 +147,13 @@ test "each remark is listed and offered by the number that says it" {
     listed.first_where(line => line.ends_with(remark.pieces.join(" / "))) else panic("unlisted")
   [number, name, ..] = line.words().list() else panic("no number and name")
   expect commands.parse(each(number, name)) == :say(remark)
-  expect prompt().lines[1].contains("{number} {name}")
+  expect prompts.during_dance().lines[1].contains("{number} {name}")
 }
 
 test "the prompt and help offer going back and hints" {
   var evening = Session.new(Dance.haste.in_full())
-  expect prompt().lines[2] == "Or: try N, wait, back, hint, card, remarks, people, help, quit"
+  expect prompts.during_dance().lines[2]
+    == "Or: try N, wait, back, hint, card, remarks, people, help, quit"
   expect reply(edit evening, :help)
     .contains("\n  {each("back", "back to 7", "hint", "hint more")}  ")
 }
