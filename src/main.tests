@@ -8,6 +8,16 @@ import ./remarks { Remark }
 
 fn with_game(scene: fn()) { scenarios.run(main, autostart: false, scene) }
 
+// Plays a game that has to end without an error, and returns just what it printed.
+fn transcript(args: Str, input: [u8]) -> Text {
+  result = run_command(args, input: input)
+  expect result.exit_code == 0 and result.stderr == ""
+  result.stdout
+}
+
+// The same, joined into one line, so that it doesn't matter where it was wrapped.
+fn evening(args: Str, input: Str) -> Text { unwrapped([transcript(args, input)]) }
+
 test "each line is answered before the next is read" with scenarios {
   with_game(() => {
     game = start_command("")
@@ -23,60 +33,58 @@ test "each line is answered before the next is read" with scenarios {
 test "mistakes and questions take no time" with scenarios {
   with_game(() => {
     input = concat(["dance\n0\nwait 23\n\nhelp\ncard\npeople\nremarks\ntry 2\n", [0xff, '\n']])
-    result = run_command("", input: input)
-    expect result.exit_code == 0
-    expect result.stdout.count("That is not a step") == 3
-    expect result.stdout.contains("The dance has only 22 turns left.")
-    expect not result.stdout.contains("Turn 2 of")
-    expect result.stdout.ends_with("You plead a headache, and send for your cloak.\n")
+    printed = transcript("", input)
+    expect printed.count("That is not a step") == 3
+    expect printed.contains("The dance has only 22 turns left.")
+    expect not printed.contains("Turn 2 of")
+    expect printed.ends_with("You plead a headache, and send for your cloak.\n")
   })
 }
 
 test "the dance is chosen on the command line" with scenarios {
   with_game(() => {
-    expect run_command("--dance magpie").stdout.contains("Turn 1 of 23: Great ring")
+    expect transcript("--dance magpie", "").contains("Turn 1 of 23: Great ring")
     expect run_command("--dance waltz").exit_code == 2
   })
 }
 
 test "a whole evening, and the morning after" with scenarios {
   with_game(() => {
-    result = run_command("", input: "wait 8\nexplain\ndeny\nwait 3\nlove\nwait all\n")
-    expect result.exit_code == 0 and result.stderr == ""
-    expect result.stdout.count("── From ") == 7
-    expect result.stdout.contains("You go down to the gate")
-    expect result.stdout.contains("Handsomely danced.")
-    expect result.stdout.ends_with("--dance aunt\n")
-    expect result.stdout.lines().all(line => line.char_count() <= 80)
+    printed = transcript("", "wait 8\nexplain\ndeny\nwait 3\nlove\nwait all\n")
+    expect printed.count("── From ") == 7
+    expect printed.contains("You go down to the gate")
+    expect printed.contains("Handsomely danced.")
+    expect printed.ends_with("--dance aunt\n")
+    expect printed.lines().all(line => line.char_count() <= 80)
   })
 }
 
 test "each letter waits to be opened, and the rest can be left" with scenarios {
   with_game(() => {
-    result = run_command("", input: "wait all\n\n\nquit\n")
-    expect result.stdout.count("── From ") == 2
-    expect not result.stdout.contains("What came of it")
+    printed = transcript("", "wait all\n\n\nquit\n")
+    expect printed.count("── From ") == 2
+    expect not printed.contains("What came of it")
   })
 }
 
 test "Mr. Eames still wonders at a scrap, though a later one was cleared up" with scenarios {
   with_game(() => {
-    result = run_command("", input: "praise\nwait 4\ndeny\nwait 4\ndeny\nwait all\n")
-    expect result.stdout.contains("“… well.” Your confusion in my presence was very natural.")
+    printed = transcript("", "praise\nwait 4\ndeny\nwait 4\ndeny\nwait all\n")
+    expect printed.contains("“… well.” Your confusion in my presence was very natural.")
   })
 }
 
 test "Lady Crewe quotes the words that gave her niece away, and not a later echo" with scenarios {
   with_game(() => {
-    printed = run_command("--dance magpie", input: "explain\nwait 5\nexplain\nwait all\n").stdout
+    printed = evening("--dance magpie", "explain\nwait 5\nexplain\nwait all\n")
     expect printed.contains("Lady Crewe catches “The love letter that I gave Mr. Dacre …”")
-    expect unwrapped([printed]).contains("was from Miss Bell.” I had wondered what became of my")
+    expect printed.contains("was from Miss Bell.” I had wondered what became of my")
   })
 }
 
 test "you no longer carry the letters once Mr. Dacre turns to the carrier" with scenarios {
   with_game(() => {
-    printed = unwrapped([run_command("", input: "wait 2\ndeny\nwait all\n").stdout])
+    printed = evening("", "wait 2\ndeny\nwait all\n")
     expect printed.contains("I had better send the next by the carrier.")
     expect printed.contains("Miss Bell's secret is safe")
     expect not printed.contains("you are still carrying the letters")
@@ -89,16 +97,9 @@ test "Mr. Eames and Miss Bell don't touch you from elsewhere in the set" with sc
     ("wait 21\nvouch\n", "Miss Bell catches “… Mr. Dacre is a fortune", "treads on your hem"),
   )
   with_game(() => {
-    printed = unwrapped([run_command("--dance magpie", input: input).stdout])
+    printed = evening("--dance magpie", input)
     expect printed.contains(setting) and not printed.contains(touch)
   })
-}
-
-// Returns all that's printed, however it was wrapped.
-fn evening(dance: Dance, input: Str) -> Text {
-  result = run_command("--dance {dance.name}", input: input)
-  expect result.exit_code == 0 and result.stderr == ""
-  unwrapped([result.stdout])
 }
 
 // She is persuaded in the first two evenings, and frightened in the third.
@@ -113,7 +114,7 @@ test "a willing aunt consents, though it's Mrs. Fitch who tells her" with scenar
     (:haste, "secret\nwait 11\nexplain\n", "You have made a match, though not your own."),
   )
   with_game(() => {
-    printed = evening(dance, input + "wait all\n")
+    printed = evening("--dance {dance.name}", input + "wait all\n")
     expect printed.contains("My niece is off her food.")
     expect printed.contains(
       "* Mrs. Fitch tells Lady Crewe over the muffins, and is vexed to find her willing. "
@@ -125,7 +126,7 @@ test "a willing aunt consents, though it's Mrs. Fitch who tells her" with scenar
 
 test "an aunt who was won over and then slighted still sends Miss Bell away" with scenarios {
   with_game(() => {
-    printed = evening(:magpie, "vouch\nwait 7\npraise\nexplain\nwait all\n")
+    printed = evening("--dance magpie", "vouch\nwait 7\npraise\nexplain\nwait all\n")
     expect printed.contains("over the muffins, and Miss Bell is sent to Caithness.")
     expect printed.ends_with("It might have been better to sit this one out.")
   })
@@ -134,7 +135,7 @@ test "an aunt who was won over and then slighted still sends Miss Bell away" wit
 // Mrs. Fitch, Miss Bell and Lady Crewe each overhear all of the first, and a scrap of the second.
 test "nobody asks for the rest of a secret that they overheard in full" with scenarios {
   with_game(() => {
-    printed = evening(:magpie, "secret\nwait 18\nsecret\n")
+    printed = evening("--dance magpie", "secret\nwait 18\nsecret\n")
     expect printed.contains(
       "Mrs. Fitch catches “I know your secret, and I shall tell it …” and very"
     )
@@ -146,14 +147,14 @@ test "nobody asks for the rest of a secret that they overheard in full" with sce
 
 test "the Captain can miss a step at each of two denials" with scenarios {
   with_game(() => {
-    printed = evening(:haste, "wait 8\ndeny\ndeny\nquit\n")
+    printed = evening("--dance haste", "wait 8\ndeny\ndeny\nquit\n")
     expect printed.count("Ashby catches it all, and misses a step without appearing to mind.") == 2
   })
 }
 
 test "an aunt who missed the name takes the love letter for yours" with scenarios {
   with_game(() => {
-    printed = evening(:aunt, "explain\nwait all\n")
+    printed = evening("--dance aunt", "explain\nwait all\n")
     expect printed.contains(
       "“The love letter that I gave Mr. Dacre …” In my day a young lady received such things, and "
         + "burned them. My niece is off her food."
@@ -163,7 +164,7 @@ test "an aunt who missed the name takes the love letter for yours" with scenario
 
 test "a Captain who caught only the end of the declaration writes as one spurned" with scenarios {
   with_game(() => {
-    printed = evening(:haste, "wait\nlove\nwait all\n")
+    printed = evening("--dance haste", "wait\nlove\nwait all\n")
     expect printed.contains(
       "“… anyone but you.” That is clear enough for any sailor. You have told"
     )
@@ -173,14 +174,14 @@ test "a Captain who caught only the end of the declaration writes as one spurned
 test "a Captain who has heard the declaration whole doesn't wait for the rest of it"
     with scenarios {
   with_game(() => {
-    printed = evening(:haste, "wait 2\nlove\nlove\nwait all\n")
+    printed = evening("--dance haste", "wait 2\nlove\nlove\nwait all\n")
     expect printed.contains("“I could never love …” Then I was wrong to hope. You have told")
   })
 }
 
 test "an aunt who is won over shows it on the floor" with scenarios {
   with_game(() => {
-    printed = evening(:magpie, "vouch\nwait 8\nexplain\nwait all\n")
+    printed = evening("--dance magpie", "vouch\nwait 8\nexplain\nwait all\n")
     expect printed.contains("Lady Crewe catches it all, and examines Mr. Dacre afresh")
   })
 }
@@ -198,9 +199,8 @@ fn expect_as_modelled(programme: Programme, actions: [Action]) {
   expect model.has_read_all()
   expected += model.prompt()
   turns = if programme == programme.dance.in_full() { "" } else { " --turns {programme.last_turn}" }
-  result = run_command("--dance {programme.dance.name}{turns}", input: input)
-  expect result.exit_code == 0 and result.stderr == ""
-  expect replies([result.stdout])[1..] == replies(expected)[1..]
+  printed = transcript("--dance {programme.dance.name}{turns}", input)
+  expect replies([printed])[1..] == replies(expected)[1..]
 }
 
 // Splits what's printed at each of the dance's prompts.
@@ -211,7 +211,7 @@ fn replies(lines: [Text]) -> List<Text> {
 
 test "the General and Mrs. Fitch know nothing of what only the Captain heard" with scenarios {
   with_game(() => {
-    printed = run_command("", input: "wait 2\nexplain\nwait all\n").stdout
+    printed = transcript("", "wait 2\nexplain\nwait all\n")
     expect printed.contains("Miss Bell catches “… that I gave Mr. Dacre …”")
     expect printed.contains("Mrs. Fitch murmurs, “You may tell me anything")
     expect not printed.contains("Mrs. Fitch murmurs, “Miss Bell!")
@@ -239,18 +239,17 @@ test "any evening goes as the model says" (dance: Dance, actions: List<Action>) 
 
 test "quitting, or the end of the input, leaves the dance without the letters" with scenarios {
   with_game(() => {
-    result = run_command("", input: each("wait 21\n", "wait 21\nquit\nwait\n"))
-    expect result.exit_code == 0
-    expect result.stdout.ends_with("You plead a headache, and send for your cloak.\n")
+    printed = transcript("", each("wait 21\n", "wait 21\nquit\nwait\n"))
+    expect printed.ends_with("You plead a headache, and send for your cloak.\n")
   })
 }
 
 test "once the input has ended, the letters come without a pause" with scenarios {
   with_game(() => {
-    result = run_command("", input: "wait all\n\n")
-    expect result.stdout.count("Press Enter") == 2
-    expect result.stdout.count("── From ") == 7
-    expect result.stdout.ends_with("So much was left unsaid.\n")
+    printed = transcript("", "wait all\n\n")
+    expect printed.count("Press Enter") == 2
+    expect printed.count("── From ") == 7
+    expect printed.ends_with("So much was left unsaid.\n")
   })
 }
 
@@ -262,7 +261,7 @@ fn letter_prompt(writer: Guest) -> Text {
 
 test "going back at a letter resumes the dance, and the letters then start again" with scenarios {
   with_game(() => {
-    printed = run_command("", input: "wait 21\nlove\n\nback to 23\n\nback\nwait\n\nquit\n").stdout
+    printed = transcript("", "wait 21\nlove\n\nback to 23\n\nback\nwait\n\nquit\n")
     second = letter_prompt(:dacre)
     expect printed.contains("{second}\nYou have not danced turn 23.\n{second}\n── From Mr. Dacre")
     expect printed.contains(
@@ -275,16 +274,15 @@ test "going back at a letter resumes the dance, and the letters then start again
 test "after the epilogue, other lines bring the question again until you quit" with scenarios {
   with_game(() => {
     ending = each("", "quit\nback\n")
-    result = run_command("", input: "wait all\n{"\n".repeat(7)}\nlove\nhelp\nback 7\n{ending}")
-    expect result.exit_code == 0
-    expect result.stdout.ends_with("So much was left unsaid.\n{another_way.repeat(5)}")
+    printed = transcript("", "wait all\n{"\n".repeat(7)}\nlove\nhelp\nback 7\n{ending}")
+    expect printed.ends_with("So much was left unsaid.\n{another_way.repeat(5)}")
   })
 }
 
 test "a lost evening can be won after its epilogue" with scenarios {
   with_game(() => {
     lost = "wait all\n{"\n".repeat(7)}"
-    printed = evening(:haste, "{lost}back to 12\ndeny\nwait 2\nexplain\nvouch\nlove\n")
+    printed = evening("--dance haste", "{lost}back to 12\ndeny\nwait 2\nexplain\nvouch\nlove\n")
     expect printed.contains("left unsaid. {another_way.trim()} You think better of it")
     expect printed.contains("A perfect figure.") and printed.count("Another way?") == 1
   })
@@ -308,7 +306,7 @@ test "a hint in the morning brings the same prompt again" with scenarios {
   (opened, prompt) = each((1, letter_prompt(:dacre)), (7, "{another_way}"))
   with_game(() => {
     input = "wait all\n{"\n".repeat(opened)}{each("hint", "hint more")}\nquit\n"
-    expect run_command("--dance aunt", input: input).stdout.ends_with(
+    expect transcript("--dance aunt", input).ends_with(
       "{prompt}\nA perfect figure was last within reach at turn 2. The Captain was last within\n"
         + "reach at turn 11.\n{prompt}"
     )
@@ -318,11 +316,10 @@ test "a hint in the morning brings the same prompt again" with scenarios {
 test "a shortened dance can be won in a new way" with scenarios {
   with_game(() => {
     input = "hint more\nsecret\nwait 3\nexplain\nwait 2\ndeny\nlove\nexplain\n"
-    result = run_command(each("--turns 18", "--dance haste --turns 18"), input: input)
-    expect result.exit_code == 0 and result.stderr == ""
-    expect result.stdout.contains("── Turn 1 of 18: Grand chain ─")
-    expect result.stdout.contains("within reach, in 5 more remarks. Begin secret at turn 1.")
-    expect result.stdout.ends_with(
+    printed = transcript(each("--turns 18", "--dance haste --turns 18"), input)
+    expect printed.contains("── Turn 1 of 18: Grand chain ─")
+    expect printed.contains("within reach, in 5 more remarks. Begin secret at turn 1.")
+    expect printed.ends_with(
       "A perfect figure. It could not have been better danced.\n\n"
         + "For a harder evening, ask for My Lady's Displeasure: --dance aunt\n"
     )
@@ -331,7 +328,7 @@ test "a shortened dance can be won in a new way" with scenarios {
 
 test "the fiddles can stop in the middle of a figure, and of a sentence" with scenarios {
   with_game(() => {
-    printed = run_command("--turns 16 --dance aunt", input: "wait 14\nexplain\n").stdout
+    printed = transcript("--turns 16 --dance aunt", "wait 14\nexplain\n")
     expect printed.contains("“that I gave Mr. Dacre”\n  (the dance is over)  “was from Miss Bell.”")
     expect printed.contains("and the carriages are called.\n{letter_prompt(:bell)}")
     expect printed.count("── From ") == 7
@@ -343,7 +340,7 @@ test "the fiddles can stop in the middle of a figure, and of a sentence" with sc
 test "going back from the morning finds no turn after the last" with scenarios {
   with_game(() => {
     input = "wait all\nhint\nback to 21\nback to 20\ncard\nquit\n"
-    printed = run_command("--dance magpie --turns 20", input: input).stdout
+    printed = transcript("--dance magpie --turns 20", input)
     expect printed.contains("at turn 3. The Captain was last within\nreach at turn 4.\n")
     expect printed.contains("You have not danced turn 21.")
     expect printed.contains("are back at turn 20.\n\n── Turn 20 of 20: Grand chain ─")
@@ -355,8 +352,8 @@ test "giving the full length is the same as leaving it out" with scenarios {
   (dance, length) = each(("haste", 22), ("aunt", 21), ("magpie", 23))
   with_game(() => {
     input = "hint more\nwait 20\nexplain\n"
-    expect run_command("--dance {dance} --turns {length}", input: input)
-      == run_command("--dance {dance}", input: input)
+    expect transcript("--dance {dance} --turns {length}", input)
+      == transcript("--dance {dance}", input)
   })
 }
 
@@ -379,7 +376,7 @@ test "a dance can be shortened as far as it can still be won, and not lengthened
     for turns in List.filled_by(26, at => at - 1) + [Int.min_value(), Int.max_value()] {
       args = "--dance {dance} --turns {turns}"
       if fewest <= turns <= most {
-        printed = run_command(args, input: "hint\nwait all\n").stdout
+        printed = transcript(args, "hint\nwait all\n")
         expect printed.contains("── Turn 1 of {turns}: ")
         expect printed.contains("A perfect figure is within reach")
         expect printed.ends_with("So much was left unsaid.\n")
@@ -392,7 +389,7 @@ test "a dance can be shortened as far as it can still be won, and not lengthened
 
 test "--help describes --turns, which has no short form" with scenarios {
   with_game(() => {
-    expect unwrapped([run_command("--help").stdout]).contains("--turns N stop the dance after")
+    expect evening("--help", "").contains("--turns N stop the dance after")
     expect run_command("-t 18").exit_code == 2
   })
 }
@@ -425,7 +422,7 @@ test "a Mr. Dacre who is bound in honour is released before his wedding" with sc
     ("--dance aunt", "wait 4\nvouch\nwait 10\nexplain\ndeny\n", "Miss Bell marries Mr. Dacre."),
   )
   with_game(() => {
-    printed = unwrapped([run_command(args, input: input).stdout])
+    printed = evening(args, input)
     expect printed.contains("If I did, I am bound in honour, and very sorry.")
     expect printed.contains("{wedding} {release} * Mr. Eames")
   })
@@ -439,7 +436,7 @@ test "he needs no release after the whole denial, a mere declaration, or with no
     (:aunt, "wait 3\nexplain\nwait 13\ndeny\n", "bound in honour", "her aunt heard you say."),
   )
   with_game(() => {
-    printed = evening(dance, input)
+    printed = evening("--dance {dance.name}", input)
     expect printed.contains(his_words) and printed.contains("{her_fate} * Mr. Eames")
   })
 }
@@ -451,7 +448,7 @@ test "Lady Crewe takes back the teapot when she gives Mr. Dacre her niece" with 
     (:magpie, "vouch\ndeny\nwait 2\nexplain\nwait 12\ndeny\n"),
   )
   with_game(() => {
-    printed = evening(dance, input)
+    printed = evening("--dance {dance.name}", input)
     expect printed.contains("I shall send a very small teapot.")
     expect printed.contains(
       "You must give up Mr. Dacre, and the teapot. I have sent for him. He may have my niece, and "
@@ -466,13 +463,13 @@ test "her offer stands if she forbids the match, or has yet to hear of it" with 
     ("wait 4\nvouch\nwait 10\nexplain\ndeny\n", "My niece is off her food."),
   )
   with_game(() => {
-    expect evening(:aunt, input).contains("I shall send a very small teapot. {closing}")
+    expect evening("--dance aunt", input).contains("I shall send a very small teapot. {closing}")
   })
 }
 
 test "people says that Lady Crewe can forgive a slight, and she does" with scenarios {
   with_game(() => {
-    printed = evening(:haste, "people\npraise\nwait 13\nexplain\npraise\nvouch\n")
+    printed = evening("--dance haste", "people\npraise\nwait 13\nexplain\npraise\nvouch\n")
     expect printed.contains("“You dance shockingly …” and lowers the temperature of the room.")
     expect printed.contains("He may have my niece")
     expect printed.contains(
@@ -485,7 +482,7 @@ test "people says that Lady Crewe can forgive a slight, and she does" with scena
 test "look and an empty line show the murmur again, if the turn had one" with scenarios {
   with_game(() => {
     input = "look\n\nwait\nlook\nwait 4\nlook\nback to 3\nlook\ndeny\nlook\nquit\n"
-    printed = run_command("", input: input).stdout
+    printed = transcript("", input)
     expect printed.count("Lady Crewe murmurs, “They tell me that your Mr. Dacre") == 3
     expect printed.count("Captain Ashby murmurs, “Not engaged!") == 2
 
@@ -499,21 +496,18 @@ test "look and an empty line show the murmur again, if the turn had one" with sc
 
 test "short forms and loose typing get the same replies as the commands in full" with scenarios {
   with_game(() => {
-    short =
-      run_command("-d aunt", input: "?\nr\nt 4\nw 2\n  Say  EXPLAIN \nl\nc\n4\npirouette\nw\n")
+    short = transcript("-d aunt", "?\nr\nt 4\nw 2\n  Say  EXPLAIN \nl\nc\n4\npirouette\nw\n")
     in_full = "help\nremarks\ntry beg\nwait 2\nexplain\nlook\ncard\nbeg\npirouette\nwait\nquit\n"
-    expect short == run_command("--dance aunt", input: in_full) and short.exit_code == 0
-    expect short.stdout.contains(
-      "Lady Crewe would catch “I beg you will not go away and forget me.”"
-    )
-    expect short.stdout.contains("Ashby catches it all, and glances at the clock as at an enemy.")
-    expect short.stdout.count("── Turn 6 of 21") == 2 and short.stdout.contains("── Turn 9 of 21")
+    expect short == transcript("--dance aunt", in_full)
+    expect short.contains("Lady Crewe would catch “I beg you will not go away and forget me.”")
+    expect short.contains("Ashby catches it all, and glances at the clock as at an enemy.")
+    expect short.count("── Turn 6 of 21") == 2 and short.contains("── Turn 9 of 21")
   })
 }
 
 test "a Captain who is begged to stay does, though he is still mistaken" with scenarios {
   with_game(() => {
-    printed = evening(:haste, "wait 11\ndeny\nwait 7\nbeg\n")
+    printed = evening("--dance haste", "wait 11\ndeny\nwait 7\nbeg\n")
     expect printed.contains("There is much about Mr. Dacre that I do not understand. But you asked")
     expect printed.ends_with(
       "* The Captain stays a week. Much may be said in a week, sitting down. "
@@ -527,7 +521,7 @@ test "a Captain who is begged to stay does, though he is still mistaken" with sc
 test "a Captain who was told too early that he's loved stays, once he knows the truth"
     with scenarios {
   with_game(() => {
-    printed = evening(:aunt, "wait 5\ndeny\nwait 2\nlove\nexplain\nwait all\n")
+    printed = evening("--dance aunt", "wait 5\ndeny\nwait 2\nlove\nexplain\nwait all\n")
     expect printed.contains("“You said a thing before, when I could not believe it. I could now.”")
     expect printed.contains("I should like to walk with you somewhere without a band.")
     expect printed.contains("* The Captain stays a week.")
@@ -537,7 +531,8 @@ test "a Captain who was told too early that he's loved stays, once he knows the 
 
 test "Mrs. Fitch keeps Miss Bell's secret once her own is safe" with scenarios {
   with_game(() => {
-    printed = evening(:magpie, "wait 3\ndeny\ndeny\nwait 4\nexplain\nsecret\nlove\nwait all\n")
+    printed =
+      evening("--dance magpie", "wait 3\ndeny\ndeny\nwait 4\nexplain\nsecret\nlove\nwait all\n")
     expect printed.contains("Mrs. Fitch catches it all, and is, for a whole bar, silent.")
     expect printed.contains("As to Miss Bell, one good turn deserves another.")
     expect printed.contains("* Miss Bell's secret is safe, and you are still carrying the letters.")
@@ -547,7 +542,7 @@ test "Mrs. Fitch keeps Miss Bell's secret once her own is safe" with scenarios {
 
 test "you can win the Captain and still have to hear Mr. Eames out" with scenarios {
   with_game(() => {
-    expect evening(:haste, "wait 8\ndeny\nexplain\nlove\nwait all\n").ends_with(
+    expect evening("--dance haste", "wait 8\ndeny\nexplain\nlove\nwait all\n").ends_with(
       "* You go down to the gate without your bonnet, and are married in June. "
         + "* Miss Bell's secret is safe, and you are still carrying the letters. "
         + "* Mr. Eames proposes for three hours, and takes your refusal as encouragement. "
@@ -567,7 +562,7 @@ test "an unwilling aunt who hears it from you sends Miss Bell away, whatever the
     ("explain\nwait 5\nexplain\nwait all\n", "It might have been better to sit this one out."),
   )
   with_game(() => {
-    printed = evening(:magpie, input)
+    printed = evening("--dance magpie", input)
     expect printed.contains("Lady Crewe murmurs, “My niece, and a fortune hunter!")
     expect printed.contains("sent to Caithness, on the strength of what her aunt heard you say.")
     expect printed.ends_with(verdict)
