@@ -1,22 +1,19 @@
 // These tests run the real main on a simulated machine.
 import server/scenarios { becomes_true, run_command, start_command }
 import ./cast { Guest }
-import ./helpers { programmes }
-import ./model { Action, Model }
 import ./reading { unwrapped }
-import ./remarks { Remark }
 
-fn with_game(scene: fn()) { scenarios.run(main, autostart: false, scene) }
+pub fn with_game(scene: fn()) { scenarios.run(main, autostart: false, scene) }
 
 // Plays a game that has to end without an error, and returns just what it printed.
-fn transcript(args: Str, input: [u8]) -> Text {
+pub fn transcript(args: Str, input: [u8]) -> Text {
   result = run_command(args, input: input)
   expect result.exit_code == 0 and result.stderr == ""
   result.stdout
 }
 
 // The same, joined into one line, so that it doesn't matter where it was wrapped.
-fn evening(args: Str, input: Str) -> Text { unwrapped([transcript(args, input)]) }
+pub fn evening(args: Str, input: Str) -> Text { unwrapped([transcript(args, input)]) }
 
 test "each line is answered before the next is read" with scenarios {
   with_game(() => {
@@ -186,29 +183,6 @@ test "an aunt who is won over shows it on the floor" with scenarios {
   })
 }
 
-// Types the actions, dances to the end and opens the letters. All that's printed after the opening
-// has to be what the model expects.
-fn expect_as_modelled(programme: Programme, actions: [Action]) {
-  var expected = List<Text>(), input = "", model = Model.new(programme)
-  for action in actions + [Action.wait_to_end] + List.filled(Guest.all.size, Action.look) {
-    input.add("{action.typed()}\n")
-    expected += model.prompt()
-    expected += model.reply(action)
-  }
-
-  expect model.has_read_all()
-  expected += model.prompt()
-  turns = if programme == programme.dance.in_full() { "" } else { " --turns {programme.last_turn}" }
-  printed = transcript("--dance {programme.dance.name}{turns}", input)
-  expect replies([printed])[1..] == replies(expected)[1..]
-}
-
-// Splits what's printed at each of the dance's prompts.
-fn replies(lines: [Text]) -> List<Text> {
-  printed = unwrapped(lines.map(line => line.replace("─", "")))
-  printed.split_text(unwrapped(prompts.during_dance().lines)).map(reply => "{reply.trim()}")
-}
-
 test "the General and Mrs. Fitch know nothing of what only the Captain heard" with scenarios {
   with_game(() => {
     printed = transcript("", "wait 2\nexplain\nwait all\n")
@@ -217,24 +191,6 @@ test "the General and Mrs. Fitch know nothing of what only the Captain heard" wi
     expect not printed.contains("Mrs. Fitch murmurs, “Miss Bell!")
     expect printed.contains("Report on last night's action.\n\n  Heard nothing. Capital evening.")
   })
-}
-
-test "any one remark, at any turn of any dance, goes as the model says" with scenarios {
-  dance = each(Dance.all)
-  remark = each(Remark.all)
-  with_game(() => {
-    for silent_turns in 0..dance.meetings().size {
-      silence = List.filled(silent_turns, Action.wait(1))
-      expect_as_modelled(
-        dance.in_full(),
-        silence + [Action.rehearse(remark), :say(remark), :hint_more],
-      )
-    }
-  })
-}
-
-test "any evening goes as the model says" (dance: Dance, actions: List<Action>) with scenarios {
-  with_game(() => expect_as_modelled(dance.in_full(), actions))
 }
 
 test "quitting, or the end of the input, leaves the dance without the letters" with scenarios {
@@ -285,20 +241,6 @@ test "a lost evening can be won after its epilogue" with scenarios {
     printed = evening("--dance haste", "{lost}back to 12\ndeny\nwait 2\nexplain\nvouch\nlove\n")
     expect printed.contains("left unsaid. {another_way.trim()} You think better of it")
     expect printed.contains("A perfect figure.") and printed.count("Another way?") == 1
-  })
-}
-
-test "going back to any turn, from any prompt of the morning, goes as the model says"
-    with scenarios {
-  opened = List.filled(each(0, 3, 7), Action.look)
-  danced: List<Action> = [:wait(4), :say(:explain), :say(:deny), :wait(2), :wait_to_end]
-  with_game(() => {
-    for turn in 1..=23 {
-      expect_as_modelled(
-        Dance.aunt.in_full(),
-        danced + opened + [Action.back_to(turn), :back, :say(:love)],
-      )
-    }
   })
 }
 
@@ -392,24 +334,6 @@ test "--help describes --turns, which has no short form" with scenarios {
     expect evening("--help", "").contains("--turns N stop the dance after")
     expect run_command("-t 18").exit_code == 2
   })
-}
-
-test "any remark near the end of a shortened dance goes as the model says" with scenarios {
-  (programme, remark) = (each(programmes), each(Remark.all))
-  last = programme.last_turn
-  spoken: List<Action> = [:rehearse(remark), :say(remark), :hint_more]
-  taken_back: List<Action> = [:back_to(last + 1), :back_to(last), :wait(4), :hint_more]
-  with_game(() => {
-    for silent_turns in last - 3..last {
-      silence = List.filled(silent_turns, Action.wait(1))
-      expect_as_modelled(programme, silence + spoken + taken_back)
-    }
-  })
-}
-
-test "any shortened evening goes as the model says" (pick: u8, actions: List<Action>)
-    with scenarios {
-  with_game(() => expect_as_modelled(programmes[Int(pick) % programmes.size], actions))
 }
 
 const release = "You have first to release him from an engagement that he cannot recall."
