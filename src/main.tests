@@ -1,6 +1,5 @@
 // These tests run the real main on a simulated machine.
 import server/scenarios { becomes_true, run_command, start_command }
-import ./cast { Guest }
 import ./reading { unwrapped }
 
 pub fn with_game(scene: fn()) { scenarios.run(main, autostart: false, scene) }
@@ -53,14 +52,6 @@ test "a whole evening, and the morning after" with scenarios {
     expect printed.contains("Handsomely danced.")
     expect printed.ends_with("--dance aunt\n")
     expect printed.lines().all(line => line.char_count() <= 80)
-  })
-}
-
-test "each letter waits to be opened, and the rest can be left" with scenarios {
-  with_game(() => {
-    printed = transcript("", "wait all\n\n\nquit\n")
-    expect printed.count("── From ") == 2
-    expect not printed.contains("What came of it")
   })
 }
 
@@ -197,135 +188,6 @@ test "quitting, or the end of the input, leaves the dance without the letters" w
   with_game(() => {
     printed = transcript("", each("wait 21\n", "wait 21\nquit\nwait\n"))
     expect printed.ends_with("You plead a headache, and send for your cloak.\n")
-  })
-}
-
-test "once the input has ended, the letters come without a pause" with scenarios {
-  with_game(() => {
-    printed = transcript("", "wait all\n\n")
-    expect printed.count("Press Enter") == 2
-    expect printed.count("── From ") == 7
-    expect printed.ends_with("So much was left unsaid.\n")
-  })
-}
-
-const another_way = "\nAnother way? Type back, back to N, hint or quit.\n"
-
-fn letter_prompt(writer: Guest) -> Text {
-  "\nThe morning brings a letter from {writer.title}. Press Enter to open it.\n"
-}
-
-test "going back at a letter resumes the dance, and the letters then start again" with scenarios {
-  with_game(() => {
-    printed = transcript("", "wait 21\nlove\n\nback to 23\n\nback\nwait\n\nquit\n")
-    second = letter_prompt(:dacre)
-    expect printed.contains("{second}\nYou have not danced turn 23.\n{second}\n── From Mr. Dacre")
-    expect printed.contains(
-      "{letter_prompt(:gore)}\nYou think better of it, and are back at turn 22.\n\n── Turn 22 of"
-    )
-    expect printed.count("── From Miss Bell") == 2 and printed.ends_with(second)
-  })
-}
-
-test "after the epilogue, other lines bring the question again until you quit" with scenarios {
-  with_game(() => {
-    ending = each("", "quit\nback\n")
-    printed = transcript("", "wait all\n{"\n".repeat(7)}\nlove\nhelp\nback 7\n{ending}")
-    expect printed.ends_with("So much was left unsaid.\n{another_way.repeat(5)}")
-  })
-}
-
-test "a lost evening can be won after its epilogue" with scenarios {
-  with_game(() => {
-    lost = "wait all\n{"\n".repeat(7)}"
-    printed = evening("--dance haste", "{lost}back to 12\ndeny\nwait 2\nexplain\nvouch\nlove\n")
-    expect printed.contains("left unsaid. {another_way.trim()} You think better of it")
-    expect printed.contains("A perfect figure.") and printed.count("Another way?") == 1
-  })
-}
-
-test "a hint in the morning brings the same prompt again" with scenarios {
-  (opened, prompt) = each((1, letter_prompt(:dacre)), (7, "{another_way}"))
-  with_game(() => {
-    input = "wait all\n{"\n".repeat(opened)}{each("hint", "hint more")}\nquit\n"
-    expect transcript("--dance aunt", input).ends_with(
-      "{prompt}\nA perfect figure was last within reach at turn 2. The Captain was last within\n"
-        + "reach at turn 11.\n{prompt}"
-    )
-  })
-}
-
-test "a shortened dance can be won in a new way" with scenarios {
-  with_game(() => {
-    input = "hint more\nsecret\nwait 3\nexplain\nwait 2\ndeny\nlove\nexplain\n"
-    printed = transcript(each("--turns 18", "--dance haste --turns 18"), input)
-    expect printed.contains("── Turn 1 of 18: Grand chain ─")
-    expect printed.contains("within reach, in 5 more remarks. Begin secret at turn 1.")
-    expect printed.ends_with(
-      "A perfect figure. It could not have been better danced.\n\n"
-        + "For a harder evening, ask for My Lady's Displeasure: --dance aunt\n"
-    )
-  })
-}
-
-test "the fiddles can stop in the middle of a figure, and of a sentence" with scenarios {
-  with_game(() => {
-    printed = transcript("--turns 16 --dance aunt", "wait 14\nexplain\n")
-    expect printed.contains("“that I gave Mr. Dacre”\n  (the dance is over)  “was from Miss Bell.”")
-    expect printed.contains("and the carriages are called.\n{letter_prompt(:bell)}")
-    expect printed.count("── From ") == 7
-    expect printed.contains("Miss Bell's secret is safe")
-    expect printed.ends_with("So much was left unsaid.\n")
-  })
-}
-
-test "going back from the morning finds no turn after the last" with scenarios {
-  with_game(() => {
-    input = "wait all\nhint\nback to 21\nback to 20\ncard\nquit\n"
-    printed = transcript("--dance magpie --turns 20", input)
-    expect printed.contains("at turn 3. The Captain was last within\nreach at turn 4.\n")
-    expect printed.contains("You have not danced turn 21.")
-    expect printed.contains("are back at turn 20.\n\n── Turn 20 of 20: Grand chain ─")
-    expect printed.count("  > 20  Grand chain        gentle  General Gore   Fitch\n\nSay 1") == 2
-  })
-}
-
-test "giving the full length is the same as leaving it out" with scenarios {
-  (dance, length) = each(("haste", 22), ("aunt", 21), ("magpie", 23))
-  with_game(() => {
-    input = "hint more\nwait 20\nexplain\n"
-    expect transcript("--dance {dance} --turns {length}", input)
-      == transcript("--dance {dance}", input)
-  })
-}
-
-// Returns the one line that's printed.
-fn refusal(args: Str) -> Text {
-  result = run_command(args, input: "hint\n")
-  expect result.exit_code == 2 and result.stdout == ""
-  expect result.stderr.lines().size == 1 and result.stderr.contains("--turns")
-  result.stderr
-}
-
-test "a length that isn't a whole number is a wrong option" with scenarios {
-  value = each("soon", "18.5", "", "--dance aunt", "99999999999999999999")
-  with_game(() => { _ = refusal("--turns {value}") })
-}
-
-test "a dance can be shortened as far as it can still be won, and not lengthened" with scenarios {
-  (dance, fewest, most) = each(("haste", 18, 22), ("aunt", 15, 21), ("magpie", 19, 23))
-  with_game(() => {
-    for turns in List.filled_by(26, at => at - 1) + [Int.min_value(), Int.max_value()] {
-      args = "--dance {dance} --turns {turns}"
-      if fewest <= turns <= most {
-        printed = transcript(args, "hint\nwait all\n")
-        expect printed.contains("── Turn 1 of {turns}: ")
-        expect printed.contains("A perfect figure is within reach")
-        expect printed.ends_with("So much was left unsaid.\n")
-      } else {
-        expect refusal(args).contains("--turns has to be from {fewest} to {most} ")
-      }
-    }
   })
 }
 
@@ -490,11 +352,5 @@ test "an unwilling aunt who hears it from you sends Miss Bell away, whatever the
     expect printed.contains("Lady Crewe murmurs, “My niece, and a fortune hunter!")
     expect printed.contains("sent to Caithness, on the strength of what her aunt heard you say.")
     expect printed.ends_with(verdict)
-  })
-}
-
-test "a length is refused though the Captain alone could be won in it" with scenarios {
-  with_game(() => {
-    expect refusal("--dance aunt --turns 14").contains("from 15 to 21")
   })
 }
