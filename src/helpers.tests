@@ -28,6 +28,10 @@ pub fn hearings(remark: Remark) -> List<Text> {
   found.filter(pieces => pieces.count("-") < pieces.size)
 }
 
+pub fn has_every_piece(remark: Remark, pieces: Str) -> Bool {
+  pieces.size == remark.pieces.size and not pieces.has('-')
+}
+
 pub fn mind(owner: Guest, caught: [(Remark, Str)]) -> Mind {
   Mind.of(owner, caught.map(((remark, pieces)) => snatch(owner, remark, pieces)))
 }
@@ -64,12 +68,23 @@ pub fn play_choices(programme: Programme, choices: [Remark?]) -> Ball {
   ball
 }
 
+pub fn wait_until(edit ball: Ball, turn: Int) {
+  while ball.turn() < turn { _ = ball.wait() }
+  expect ball.turn() == turn
+}
+
+// Returns the first dance, kept in silence until the start of a turn.
+pub fn ball_at(turn: Int) -> Ball {
+  var ball = Ball.new(Dance.haste.in_full())
+  wait_until(edit ball, turn)
+  ball
+}
+
 // Plays a whole dance, beginning each remark at its turn, and otherwise keeping silent.
 pub fn play(dance: Dance, plan: [(Int, Remark)]) -> Ball {
   var ball = Ball.new(dance.in_full())
   for (turn, remark) in plan {
-    while ball.turn() < turn { _ = ball.wait() }
-    expect ball.turn() == turn
+    wait_until(edit ball, turn)
     _ = ball.say(remark)
   }
 

@@ -1,5 +1,6 @@
 import server/scenarios { run_command }
 import ./main { transcript, with_game }
+import ./post { letter_prompt }
 
 // Returns the one line that's printed.
 fn refusal(args: Str) -> Text {
@@ -63,9 +64,7 @@ test "the fiddles can stop in the middle of a figure, and of a sentence" with sc
   with_game(() => {
     printed = transcript("--turns 16 --dance aunt", "wait 14\nexplain\n")
     expect printed.contains("“that I gave Mr. Dacre”\n  (the dance is over)  “was from Miss Bell.”")
-    expect printed.contains(
-      "and the carriages are called.\n\nThe morning brings a letter from Miss Bell. Press Enter to open it.\n"
-    )
+    expect printed.contains("and the carriages are called.\n{letter_prompt(:bell)}")
     expect printed.count("── From ") == 7
     expect printed.contains("Miss Bell's secret is safe")
     expect printed.ends_with("So much was left unsaid.\n")

@@ -1,7 +1,9 @@
 import ./ball { Ball }
 import ./dances { Dance }
 import ./hearing { hears }
-import ./helpers { differences, hearings, histories, mind, play_choices, snatch }
+import ./helpers {
+  differences, has_every_piece, hearings, histories, mind, play_choices, snatch, wait_until,
+}
 import ./reading { unwrapped }
 import ./remarks { Remark, Snatch }
 
@@ -47,7 +49,7 @@ test "a letter is the same as if all that its writer couldn't hear had been left
       _ = ball.wait()
     }
 
-    while quieter.turn() < ball.turn() { _ = quieter.wait() }
+    wait_until(edit quieter, ball.turn())
   }
 
   expect letter(ball.mind(writer)) == letter(quieter.mind(writer))
@@ -115,7 +117,7 @@ test "no letter wonders at a remark that its writer caught whole, earlier or lat
   other: Remark = if remark == :deny { :vouch } else { :deny }
   other_scrap = "“{other.pieces[0]} …” {on_a_scrap(writer)}"
   for whole in hearings(remark) {
-    if whole.has('-') or whole.size < remark.pieces.size { continue }
+    if not has_every_piece(remark, whole) { continue }
     for part in hearings(remark) {
       both: List<(Remark, Str)> = [(remark, whole), (remark, part)]
       for caught in [both, both.reversed()] {

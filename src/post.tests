@@ -3,7 +3,7 @@ import ./main { evening, transcript, with_game }
 
 const another_way = "\nAnother way? Type back, back to N, hint or quit.\n"
 
-fn letter_prompt(writer: Guest) -> Text {
+pub fn letter_prompt(writer: Guest) -> Text {
   "\nThe morning brings a letter from {writer.title}. Press Enter to open it.\n"
 }
 

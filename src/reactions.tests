@@ -1,10 +1,8 @@
-import ./dances { Dance }
-import ./helpers { differences, hearings, histories, mind, snatch }
+import ./helpers { ball_at, differences, has_every_piece, hearings, histories, mind, snatch }
 import ./remarks { Remark }
 
 fn gesture(guest: Guest, turn: Int, remark: Remark) -> Text? {
-  var ball = Ball.new(Dance.haste.in_full())
-  while ball.turn() < turn { _ = ball.wait() }
+  ball = ball_at(turn)
   reaction(ball, ball.rehearse(remark), guest)?.gesture
 }
 
@@ -58,7 +56,7 @@ test "however a remark is caught, the gesture is the approved one for what was c
         caught = snatch(guest, remark, pieces)
         label = match listener.sense_of(caught) {
           some(notion) => notion.name
-          none if pieces.has('-') or pieces.size < remark.pieces.size => "scrap"
+          none if not has_every_piece(remark, pieces) => "scrap"
           none => "meant for another"
         }
 

@@ -1,10 +1,4 @@
-import ./dances { Dance }
-
-fn ball_at(turn: Int) -> Ball {
-  var ball = Ball.new(Dance.haste.in_full())
-  while ball.turn() < turn { _ = ball.wait() }
-  ball
-}
+import ./helpers { ball_at }
 
 test "the floor marks your partner, and those who overhear" {
   var page = Page.new()

@@ -1,7 +1,7 @@
 // Players plan by the portraits, so each test works out what a guest really does, and then looks
 // for the words that say so.
 import ./hearing { hears }
-import ./helpers { hearings, mind }
+import ./helpers { has_every_piece, hearings, mind }
 import ./minds { Mind }
 import ./outcome { is_put_off, means_to_tell }
 import ./remarks { Remark }
@@ -20,21 +20,17 @@ fn ways_to(guest: Guest, earlier: Caught, is_so_minded: fn(Mind) -> Bool) -> Lis
   ways
 }
 
-fn is_whole(remark: Remark, pieces: Str) -> Bool {
-  pieces.size == remark.pieces.size and not pieces.has('-')
-}
-
 test "Lady Crewe's portrait says what she takes to forgive a slight" {
   amends = ways_to(:crewe, [(:praise, "M-")], aunt => not aunt.believes(:insulted))
   expect portrait(:crewe).contains("never forgives") == amends.is_empty()
   expect portrait(:crewe).contains("only for a whole compliment")
     == (not amends.is_empty()
-      and amends.all(((remark, pieces)) => remark == :praise and is_whole(remark, pieces)))
+      and amends.all(((remark, pieces)) => remark == :praise and has_every_piece(remark, pieces)))
 }
 
 test "Mr. Eames's portrait says that a whole sentence puts him off only with a rival" {
   whole = ways_to(:eames, [], curate => is_put_off(curate) and not curate.believes(:loves_another))
-    .filter(((remark, pieces)) => is_whole(remark, pieces))
+    .filter(((remark, pieces)) => has_every_piece(remark, pieces))
   expect portrait(:eames).contains("never be rude in a whole sentence") == whole.is_empty()
 }
 
