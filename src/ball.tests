@@ -1,7 +1,7 @@
 import ./dances { Dance }
+import ./remarks { Choice }
 
-// In a list of choices, none stands for a turn of silence.
-test "whatever is said, the dance goes as it was previewed" (dance: Dance, choices: List<Remark?>) {
+test "whatever is said, the dance goes as it was previewed" (dance: Dance, choices: List<Choice>) {
   var ball = Ball.new(dance.in_full()), met = List<Guest>()
   previewed = ball.upcoming.map(meeting => meeting.partner())
   for choice in choices {

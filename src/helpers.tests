@@ -2,7 +2,7 @@ import ./ball { Ball }
 import ./cast { Guest }
 import ./dances { Dance, Programme }
 import ./minds { Mind }
-import ./remarks { Remark, Snatch }
+import ./remarks { Choice, Remark, Snatch }
 
 // `pieces` has a mark for each piece: `M` if it was said to the listener, `o` if it was overheard,
 // and `-` if it was missed.
@@ -32,13 +32,16 @@ pub fn has_every_piece(remark: Remark, pieces: Str) -> Bool {
   pieces.size == remark.pieces.size and not pieces.has('-')
 }
 
-pub fn mind(owner: Guest, caught: [(Remark, Str)]) -> Mind {
+// The remarks that a guest caught, oldest first, each with its marks.
+pub type Caught = List<(Remark, Str)>
+
+pub fn mind(owner: Guest, caught: Caught) -> Mind {
   Mind.of(owner, caught.map(((remark, pieces)) => snatch(owner, remark, pieces)))
 }
 
 // What a guest may have caught already. The second changes how a declaration or a partial
 // explanation is taken.
-pub const histories: List<List<(Remark, Str)>> = [[], [(:deny, "MM"), (:explain, "MMM")]]
+pub const histories: List<Caught> = [[], [(:deny, "MM"), (:explain, "MMM")]]
 
 // Compares lines with a guest's rows in a file in golden/, in any order.
 pub fn differences(guest: Guest, lines: [Text], file: [u8]) -> List<Text> {
@@ -57,8 +60,8 @@ pub const programmes: List<Programme> = [
   List.filled_by(most - fewest + 1, more => Programme { dance, last_turn: fewest + more })
 })
 
-// Dances until the choices or the turns run out. A choice of none stands for a turn of silence.
-pub fn play_choices(programme: Programme, choices: [Remark?]) -> Ball {
+// Dances until the choices or the turns run out.
+pub fn play_choices(programme: Programme, choices: [Choice]) -> Ball {
   var ball = Ball.new(programme)
   for choice in choices {
     if ball.is_over() { break }
@@ -80,8 +83,11 @@ pub fn ball_at(turn: Int) -> Ball {
   ball
 }
 
+// Each remark, after the turn at which it's begun.
+pub type Plan = List<(Int, Remark)>
+
 // Plays a whole dance, beginning each remark at its turn, and otherwise keeping silent.
-pub fn play(dance: Dance, plan: [(Int, Remark)]) -> Ball {
+pub fn play(dance: Dance, plan: Plan) -> Ball {
   var ball = Ball.new(dance.in_full())
   for (turn, remark) in plan {
     wait_until(edit ball, turn)

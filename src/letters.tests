@@ -2,10 +2,10 @@ import ./ball { Ball }
 import ./dances { Dance }
 import ./hearing { hears }
 import ./helpers {
-  differences, has_every_piece, hearings, histories, mind, play_choices, snatch, wait_until,
+  Caught, differences, has_every_piece, hearings, histories, mind, play_choices, snatch, wait_until,
 }
 import ./reading { unwrapped }
-import ./remarks { Remark, Snatch }
+import ./remarks { Choice, Remark, Snatch }
 
 test "a letter quotes just what its writer caught" {
   expect letter(mind(:gore, [(:deny, "-M"), (:explain, "M--")])) == [
@@ -32,10 +32,9 @@ test "the letters tell what their writers resolved" {
   expect letter(mind(:eames, [(:beg, "-M")])).join(" ").contains("Misses Pratt")
 }
 
-// In a list of choices, none stands for a turn of silence.
 test "a letter is the same as if all that its writer couldn't hear had been left unsaid" (
   dance: Dance,
-  choices: List<Remark?>,
+  choices: List<Choice>,
   writer: Guest,
 ) {
   var ball = Ball.new(dance.in_full()), quieter = Ball.new(dance.in_full())
@@ -55,9 +54,7 @@ test "a letter is the same as if all that its writer couldn't hear had been left
   expect letter(ball.mind(writer)) == letter(quieter.mind(writer))
 }
 
-fn written(writer: Guest, caught: [(Remark, Str)]) -> Text {
-  letter(mind(writer, caught)).join(" ")
-}
+fn written(writer: Guest, caught: Caught) -> Text { letter(mind(writer, caught)).join(" ") }
 
 test "each writer comments in their own voice, and signs their own name" {
   (writer, comment, name) = each(
@@ -94,7 +91,7 @@ test "Mrs. Fitch has nothing to tell or to keep, unless she heard it" {
 }
 
 // All that bears on whom Lady Crewe expects Mr. Dacre to marry.
-const news_of_dacre: List<(Remark, Str)> = [
+const news_of_dacre: Caught = [
   (:deny, "-o"),
   (:deny, "oo"),
   (:explain, "ooo"),
@@ -119,7 +116,7 @@ test "no letter wonders at a remark that its writer caught whole, earlier or lat
   for whole in hearings(remark) {
     if not has_every_piece(remark, whole) { continue }
     for part in hearings(remark) {
-      both: List<(Remark, Str)> = [(remark, whole), (remark, part)]
+      both: Caught = [(remark, whole), (remark, part)]
       for caught in [both, both.reversed()] {
         words = written(writer, caught)
         expect not words.contains(on_a_scrap(writer))
@@ -163,7 +160,7 @@ test "a letter betrays Miss Bell just when its writer caught her name in the exp
 
 test "after any evening, only those who caught Miss Bell's name betray her" (
   dance: Dance,
-  choices: List<Remark?>,
+  choices: List<Choice>,
 ) {
   ball = play_choices(dance.in_full(), choices)
   for writer in outsiders { expect_discretion(writer, ball.snatches(writer)) }
@@ -189,7 +186,7 @@ const approved_letters: [u8] = embed "golden/letters.txt"
 
 test "however a remark is caught, the letter has the approved words for what was concluded" {
   writer = each(Guest.all)
-  thinks_you_engaged: List<(Remark, Str)> = [(:deny, "-M"), (:explain, "MMM")]
+  thinks_you_engaged: Caught = [(:deny, "-M"), (:explain, "MMM")]
   var lines = List<Text>()
   for earlier in histories + [thinks_you_engaged] {
     for remark in Remark.all {

@@ -1,6 +1,6 @@
-import ./helpers { mind }
+import ./helpers { Caught, mind }
 
-fn notions(owner: Guest, caught: [(Remark, Str)]) -> List<Notion> {
+fn notions(owner: Guest, caught: Caught) -> List<Notion> {
   mind(owner, caught).beliefs.map(belief => belief.notion)
 }
 

@@ -12,7 +12,7 @@ import ./outcome { Outcome, is_put_off, romance, shuns_you, suit }
 import ./prompts
 import ./reactions { gesture_on }
 import ./reading { CardRow, card_lines, floor_lines, printed_turns, read_card, unwrapped }
-import ./remarks { Remark, Snatch }
+import ./remarks { Choice, Remark, Snatch }
 import ./search { Prospect, prospect }
 import ./standing { Goal }
 
@@ -52,7 +52,7 @@ const silent_turns = Dance.all.map(dance => printed_turns(dance))
 // How things stood on arriving at a turn, before its murmur.
 data Arrival {
   turns_danced: Int,
-  choices: List<Remark?>,
+  choices: List<Choice>,
   caught: List<(Guest, Snatch)>,
   last_murmurs: Map<Guest, Text>,
 }
@@ -61,7 +61,7 @@ pub type Model {
   programme: Programme,
   card: List<CardRow>,
   turns_danced: Int = 0,
-  choices: List<Remark?> = [],  // Each remark so far, and none for each turn of silence.
+  choices: List<Choice> = [],
   caught: List<(Guest, Snatch)> = [],
   last_murmurs: Map<Guest, Text> = Map(),
   arrivals: List<Arrival> = [],  // One for each turn so far that no sentence ran into.
@@ -220,7 +220,7 @@ fn Model.go_back(edit self, turn: Int) -> List<Text> {
   lines + @turn()
 }
 
-fn Model.prospect(self, choices: [Remark?], goal: Goal) -> Prospect {
+fn Model.prospect(self, choices: [Choice], goal: Goal) -> Prospect {
   prospect(play_choices(@programme, choices), goal)
 }
 

@@ -1,7 +1,7 @@
-import ./helpers { mind, play, play_choices, snatch }
+import ./helpers { Caught, Plan, mind, play, play_choices, snatch }
 import ./outcome { is_put_off, romance, suit }
 import ./reading { unwrapped }
-import ./remarks { Remark, Snatch }
+import ./remarks { Choice, Remark, Snatch }
 
 fn told(ending: Outcome, dance: Dance = :haste) -> Text { unwrapped(epilogue(dance, ending).lines) }
 
@@ -66,7 +66,7 @@ test "only one who wins the Captain is offered the next dance, if there is one" 
 }
 
 // Tries each way of hearing the remark, where "" is not hearing it at all.
-fn one_of(remark: Remark, hearings: [Str]) -> List<(Remark, Str)> {
+fn one_of(remark: Remark, hearings: [Str]) -> Caught {
   hearing = each(hearings)
   if hearing == "" { [] } else { [(remark, hearing)] }
 }
@@ -128,7 +128,7 @@ test "the epilogue bears out the curate's letter" {
 
 test "after any evening, each thing that the epilogue tells is what the post foretold" (
   dance: Dance,
-  choices: List<Remark?>,
+  choices: List<Choice>,
 ) {
   ball = play_choices(dance.in_full(), choices)
   post = unwrapped(Guest.all.flat_map(writer => open_letter(ball, writer).lines))
@@ -157,9 +157,6 @@ test "after any evening, each thing that the epilogue tells is what the post for
   words = told(Outcome.of(ball), dance)
   expect foretold.filter(((phrase, is_due)) => words.contains(phrase) != is_due) == []
 }
-
-// Each remark, after the turn at which it's begun.
-type Plan = List<(Int, Remark)>
 
 // Lists the plan itself, and each way of fitting a denial or a declaration into its silences.
 fn with_a_word_more(dance: Dance, plan: Plan) -> List<Plan> {

@@ -1,11 +1,11 @@
 import ./cast { Guest }
-import ./helpers { mind }
+import ./helpers { Caught, mind }
 import ./remarks { Remark }
 
-fn murmured(guest: Guest, caught: [(Remark, Str)]) -> Text { murmur(mind(guest, caught)) }
+fn murmured(guest: Guest, caught: Caught) -> Text { murmur(mind(guest, caught)) }
 
 test "the Captain's murmur says how much he has been told" {
-  cleared: List<(Remark, Str)> = [(:deny, "oo"), (:explain, "ooo")]
+  cleared: Caught = [(:deny, "oo"), (:explain, "ooo")]
   expect murmured(:ashby, []).starts_with("I understand that I am to wish you joy")
   expect murmured(:ashby, [(:deny, "oo")]).starts_with("Not engaged!")
   expect murmured(:ashby, [(:deny, "-o")]).starts_with("So I have it from your own lips.")

@@ -1,9 +1,9 @@
 import ./dances { Dance }
-import ./helpers { mind, play }
+import ./helpers { Caught, Plan, mind, play }
 import ./remarks { Remark }
 
 // These are spoilers.
-fn happiest_plan(dance: Dance) -> List<(Int, Remark)> {
+fn happiest_plan(dance: Dance) -> Plan {
   match dance {
     :haste => [(12, :deny), (16, :explain), (19, :vouch), (21, :love)]
     :aunt => [(1, :vouch), (5, :explain), (10, :deny), (18, :love)]
@@ -11,7 +11,7 @@ fn happiest_plan(dance: Dance) -> List<(Int, Remark)> {
   }
 }
 
-fn discreet_plan(dance: Dance) -> List<(Int, Remark)> {
+fn discreet_plan(dance: Dance) -> Plan {
   match dance {
     :haste => [(9, :explain), (12, :deny), (17, :love)]
     :aunt => [(10, :deny), (12, :explain), (18, :love)]
@@ -53,7 +53,7 @@ test "silence loses the Captain, and keeps the curate" {
 }
 
 test "the Captain's lesser endings" {
-  cleared: List<(Remark, Str)> = [(:deny, "oo"), (:explain, "ooo")]
+  cleared: Caught = [(:deny, "oo"), (:explain, "ooo")]
   expect suit(mind(:ashby, cleared)) == :parts_friends
   expect suit(mind(:ashby, [(:deny, "MM")])) == :misunderstands
   expect suit(mind(:ashby, [(:love, "MM")])) == :misunderstands
@@ -106,7 +106,7 @@ test "the curate can be put off, and encouraged again" {
 }
 
 test "any of the four rebuffs sends away a Captain who was won" {
-  won: List<(Remark, Str)> = [(:deny, "oo"), (:explain, "ooo"), (:love, "MM")]
+  won: Caught = [(:deny, "oo"), (:explain, "ooo"), (:love, "MM")]
   rebuff = each((Remark.love, "Mo"), (:love, "M-"), (:love, "-M"), (:beg, "-M"))
   expect suit(mind(:ashby, won + [rebuff])) == :rebuffed
 }

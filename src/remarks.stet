@@ -14,6 +14,9 @@ pub table Remark | pieces: [Str] {
   secret         | ["I know your secret,", "and I shall tell it", "to nobody."]
 }
 
+// What the player does at a turn: begins a remark, or with none, keeps silent.
+pub type Choice = Remark?
+
 // As much of a remark as one guest caught. For each piece that was spoken, `said_to` has the
 // player's partner at that moment, or none if this guest didn't hear it.
 pub data Snatch { remark: Remark, said_to: List<Guest?> }

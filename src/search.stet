@@ -4,7 +4,7 @@ part proofs/search
 import ./ball { Ball }
 import ./dances { Meeting }
 import ./outcome { Outcome }
-import ./remarks { Remark }
+import ./remarks { Choice, Remark }
 import ./standing { Effect, Goal, Standing, keeps_up }
 
 // A remark, and the turn at which to begin it.

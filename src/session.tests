@@ -7,7 +7,7 @@ import ./morning { epilogue }
 import ./outcome { Outcome }
 import ./prompts
 import ./reading { floor_lines, printed_turns, read_card, read_floor, unwrapped }
-import ./remarks { Remark }
+import ./remarks { Choice, Remark }
 
 fn reply(edit evening: Session, command: Command) -> Text {
   evening.answer(command).lines.join("\n")
@@ -48,10 +48,9 @@ test "only speaking and waiting take time, and no line is too wide" (
   }
 }
 
-// In a list of choices, none stands for a turn of silence.
 test "the printed card names the partners who are then printed, turn by turn" (
   dance: Dance,
-  choices: List<Remark?>,
+  choices: List<Choice>,
 ) {
   var evening = Session.new(dance.in_full()), printed = List<Text>()
   card = evening.answer(:card).lines[2..].map(named_guest)
@@ -206,10 +205,9 @@ test "back passes over whatever took no time" {
     .contains("are back at turn 16.")
 }
 
-// In a list of choices, none stands for a turn of silence.
 test "a detour that's taken back leaves no trace in anything that's printed later" (
   dance: Dance,
-  choices: List<(Remark?, Remark?)>,
+  choices: List<(Choice, Choice)>,
 ) {
   var straight = Session.new(dance.in_full()), wavering = Session.new(dance.in_full())
   expect straight.begin() == wavering.begin()

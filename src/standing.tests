@@ -3,6 +3,7 @@ import ./helpers { hearings, histories, mind, play_choices, snatch }
 import ./morning { epilogue }
 import ./outcome { Outcome }
 import ./reading { unwrapped }
+import ./remarks { Choice }
 
 test "each guest's part keeps up with their Mind, however two remarks are caught" {
   (history, first, second) = (each(histories), each(Remark.all), each(Remark.all))
@@ -19,12 +20,11 @@ test "each guest's part keeps up with their Mind, however two remarks are caught
   }
 }
 
-// In a list of choices, none stands for a turn of silence.
 test "a standing foretells the epilogue, whatever follows a winning start" (
-  choices: List<Remark?>,
+  choices: List<Choice>,
   remark: Remark,
 ) {
-  start: List<Remark?> = [:vouch, :explain, :deny, none, none, none, :deny]
+  start: List<Choice> = [:vouch, :explain, :deny, none, none, none, :deny]
   declared = start + List.filled(5, none) + [:love]
   var ball = play_choices(Dance.magpie.in_full(), each(start, declared) + choices)
   var standing = Standing.of(ball)

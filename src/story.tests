@@ -1,12 +1,10 @@
 // Players plan by the portraits, so each test works out what a guest really does, and then looks
 // for the words that say so.
 import ./hearing { hears }
-import ./helpers { has_every_piece, hearings, mind }
+import ./helpers { Caught, has_every_piece, hearings, mind }
 import ./minds { Mind }
 import ./outcome { is_put_off, means_to_tell }
 import ./remarks { Remark }
-
-type Caught = List<(Remark, Str)>
 
 // Returns each way of catching one more remark that would leave the guest so minded.
 fn ways_to(guest: Guest, earlier: Caught, is_so_minded: fn(Mind) -> Bool) -> List<(Remark, Text)> {

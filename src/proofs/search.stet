@@ -2,9 +2,8 @@
 part of search
 
 // Nothing calls this. It states that no play does better than the prospect said: none earns what's
-// out of reach, takes fewer remarks, or takes as few and wins the tie. In the list of choices, none
-// stands for a turn of silence.
-pub fn no_play_beats_it(ball: Ball, goal: Goal, choices: [Remark?]) -> ProofOnly<Bool> {
+// out of reach, takes fewer remarks, or takes as few and wins the tie.
+pub fn no_play_beats_it(ball: Ball, goal: Goal, choices: [Choice]) -> ProofOnly<Bool> {
   claim result
 
   spec start = Standing.of(ball)
