@@ -9,17 +9,26 @@ import ./prompts
 import ./reading { floor_lines, printed_turns, read_card, read_floor, unwrapped }
 import ./remarks { Choice, Remark }
 
-fn reply(edit evening: Session, command: Command) -> Text {
-  evening.answer(command).lines.join("\n")
+fn new_evening(dance: Dance = :haste) -> Session { Session.new(dance.in_full()) }
+
+// Types lines, and returns the reply to the last.
+fn reply(edit evening: Session, lines: [Str]) -> Text {
+  var page = Page.new()
+  for line in lines { page = evening.answer(commands.parse(line)) }
+  page.lines.join("\n")
+}
+
+fn turn_shown(reply: Str) -> Str {
+  reply[(reply.find_bytes("── Turn ") else panic("no turn is shown"))..]
 }
 
 test "the Captain's replies follow what he has heard, and he doesn't repeat himself" {
-  var evening = Session.new(Dance.haste.in_full())
-  expect reply(edit evening, :wait(2)).contains("Captain Ashby murmurs, “I understand that I am")
-  _ = reply(edit evening, :wait(1))
-  _ = reply(edit evening, :say(:deny))
-  expect reply(edit evening, :wait(4)).contains("“Not engaged! But I saw you give him the letter.”")
-  expect not reply(edit evening, :wait_to_end).contains("Captain Ashby murmurs")
+  var evening = new_evening()
+  expect reply(edit evening, ["wait 2"]).contains("Captain Ashby murmurs, “I understand that I am")
+  _ = reply(edit evening, ["wait", "deny"])
+  expect reply(edit evening, ["wait 4"])
+    .contains("“Not engaged! But I saw you give him the letter.”")
+  expect not reply(edit evening, ["wait all"]).contains("Captain Ashby murmurs")
 }
 
 // In this test, none is a line that wasn't understood.
@@ -27,7 +36,7 @@ test "only speaking and waiting take time, and no line is too wide" (
   dance: Dance,
   typed: List<Command?>,
 ) {
-  var evening = Session.new(dance.in_full())
+  var evening = new_evening(dance)
   expect evening.begin().lines.all(line => line.char_count() <= 80)
   for command in typed {
     if evening.ball.is_over() { break }
@@ -52,7 +61,7 @@ test "the printed card names the partners who are then printed, turn by turn" (
   dance: Dance,
   choices: List<Choice>,
 ) {
-  var evening = Session.new(dance.in_full()), printed = List<Text>()
+  var evening = new_evening(dance), printed = List<Text>()
   card = evening.answer(:card).lines[2..].map(named_guest)
   for choice in choices {
     if evening.ball.is_over() { break }
@@ -92,7 +101,7 @@ test "each printed floor has all eight dancers, where the printed call sends the
 
 test "each turn's heading, floor and card keep the promises of the opening card" {
   dance = each(Dance.all)
-  var evening = Session.new(dance.in_full())
+  var evening = new_evening(dance)
   promised = read_card(evening.answer(:card).lines)
   turns = printed_turns(dance)
   expect turns.size == promised.size
@@ -130,7 +139,7 @@ test "the card lists just those whom the help page says can overhear, from where
 }
 
 test "the card, asked for at any turn, is the rest of the opening card" {
-  var evening = Session.new(each(Dance.all).in_full())
+  var evening = new_evening(each(Dance.all))
   promised = read_card(evening.answer(:card).lines)
   for at in 0..promised.size {
     expect read_card(evening.answer(:card).lines) == promised[at..]
@@ -140,7 +149,7 @@ test "the card, asked for at any turn, is the rest of the opening card" {
 
 test "each remark is listed and offered by the number that says it" {
   remark = each(Remark.all)
-  var evening = Session.new(Dance.haste.in_full())
+  var evening = new_evening()
   listed = evening.answer(:remarks).lines
   line =
     listed.first_where(line => line.ends_with(remark.pieces.join(" / "))) else panic("unlisted")
@@ -150,58 +159,47 @@ test "each remark is listed and offered by the number that says it" {
 }
 
 test "the prompt and help offer going back and hints" {
-  var evening = Session.new(Dance.haste.in_full())
+  var evening = new_evening()
   expect prompts.during_dance().lines[2]
     == "Or: try N, wait, back, hint, card, remarks, people, help, quit"
-  expect reply(edit evening, :help)
+  expect reply(edit evening, ["help"])
     .contains("\n  {each("back", "back to 7", "hint", "hint more")}  ")
 }
 
 test "help and people show their own pages" {
-  var evening = Session.new(Dance.haste.in_full())
-  expect reply(edit evening, :help).contains("Your [partner] always hears you.")
-  expect reply(edit evening, :people).contains("General Gore   Deaf since the artillery.")
-}
-
-// Types lines, and returns the reply to the last.
-fn reply_after(edit evening: Session, lines: [Str]) -> Text {
-  var page = Page.new()
-  for line in lines { page = evening.answer(commands.parse(line)) }
-  page.lines.join("\n")
-}
-
-fn turn_shown(reply: Str) -> Str {
-  reply[(reply.find_bytes("── Turn ") else panic("no turn is shown"))..]
+  var evening = new_evening()
+  expect reply(edit evening, ["help"]).contains("Your [partner] always hears you.")
+  expect reply(edit evening, ["people"]).contains("General Gore   Deaf since the artillery.")
 }
 
 test "back takes back one remark or wait at a time, and shows the turn as it first was" {
-  var evening = Session.new(Dance.haste.in_full())
+  var evening = new_evening()
   first = turn_shown(evening.begin().lines.join("\n"))
-  second = turn_shown(reply_after(edit evening, ["wait"]))
+  second = turn_shown(reply(edit evening, ["wait"]))
   expect second.contains("Mr. Eames murmurs")
-  expect reply_after(edit evening, ["deny", "back"])
+  expect reply(edit evening, ["deny", "back"])
     == "\nYou think better of it, and are back at turn 2.\n\n{second}"
-  expect reply_after(edit evening, ["undo"])
+  expect reply(edit evening, ["undo"])
     == "\nYou think better of it, and are back at turn 1.\n\n{first}"
-  expect reply_after(edit evening, ["back"]) == "\nThere is nothing to take back."
+  expect reply(edit evening, ["back"]) == "\nThere is nothing to take back."
 }
 
 test "back to cuts a wait short, and takes a sentence back whole" {
-  var evening = Session.new(Dance.haste.in_full())
+  var evening = new_evening()
   _ = evening.begin()
-  ninth = reply_after(edit evening, ["wait 3", "explain", "wait 4", "back to 9"])
+  ninth = reply(edit evening, ["wait 3", "explain", "wait 4", "back to 9"])
   expect ninth.contains("are back at turn 9.") and ninth.contains("Miss Bell murmurs")
-  seventh = reply_after(edit evening, ["back"])
+  seventh = reply(edit evening, ["back"])
   expect seventh.contains("are back at turn 7.") and not seventh.contains("murmurs")
-  expect reply_after(edit evening, ["back to 6"]).contains("are back at turn 4.")
-  expect reply_after(edit evening, ["back to 4"]) == "\nYou have not danced turn 4."
-  expect reply_after(edit evening, ["back to 99"]) == "\nYou have not danced turn 99."
-  expect reply_after(edit evening, ["back to 2"]).contains("are back at turn 2.")
+  expect reply(edit evening, ["back to 6"]).contains("are back at turn 4.")
+  expect reply(edit evening, ["back to 4"]) == "\nYou have not danced turn 4."
+  expect reply(edit evening, ["back to 99"]) == "\nYou have not danced turn 99."
+  expect reply(edit evening, ["back to 2"]).contains("are back at turn 2.")
 }
 
 test "back passes over whatever took no time" {
-  var evening = Session.new(Dance.haste.in_full())
-  expect reply_after(edit evening, ["wait 15", "explain", "try love", "wait 9", "", "x", "back"])
+  var evening = new_evening()
+  expect reply(edit evening, ["wait 15", "explain", "try love", "wait 9", "", "x", "back"])
     .contains("are back at turn 16.")
 }
 
@@ -209,7 +207,7 @@ test "a detour that's taken back leaves no trace in anything that's printed late
   dance: Dance,
   choices: List<(Choice, Choice)>,
 ) {
-  var straight = Session.new(dance.in_full()), wavering = Session.new(dance.in_full())
+  var straight = new_evening(dance), wavering = new_evening(dance)
   expect straight.begin() == wavering.begin()
   for (detour, choice) in choices {
     if straight.ball.upcoming.size <= 6 { break }
@@ -239,60 +237,60 @@ test "look shows just what you saw on arriving, and changes nothing that's print
     if looking.ball.is_over() { continue }
     if looking.ball.turn() != turn { arrival = page.lines.join("\n") }
     for _ in 0..2 {
-      expect reply(edit looking, :look) == "\n{turn_shown(arrival)}"
+      expect reply(edit looking, ["look"]) == "\n{turn_shown(arrival)}"
     }
   }
 }
 
 test "a hint is one wrapped paragraph, follows going back and changes nothing" {
-  var evening = Session.new(Dance.aunt.in_full())
-  _ = reply_after(edit evening, ["wait 2", "wait 8", "explain"])
+  var evening = new_evening(:aunt)
+  _ = reply(edit evening, ["wait 2", "wait 8", "explain"])
   before = copy evening
-  expect reply_after(edit evening, [each("hint", "hint more")])
+  expect reply(edit evening, [each("hint", "hint more")])
     == "\nA perfect figure was last within reach at turn 2. The Captain was last within\n"
       + "reach at turn 11."
   expect evening == before
-  expect reply_after(edit evening, ["back to 2", "hint"]).ends_with("in 4 more remarks.")
-  expect reply_after(edit evening, ["hint more"]).ends_with("remarks. Begin secret at turn 2.")
+  expect reply(edit evening, ["back to 2", "hint"]).ends_with("in 4 more remarks.")
+  expect reply(edit evening, ["hint more"]).ends_with("remarks. Begin secret at turn 2.")
 }
 
 test "after any one remark, typing what the hints say ends in a perfect figure" {
   programme = each(programmes)
   var evening = Session.new(programme)
-  _ = reply(edit evening, :wait(min(each(1, 4, 10, 19), programme.last_turn - 1)))
-  _ = reply(edit evening, :say(each(Remark.all)))
+  _ = evening.answer(:wait(min(each(1, 4, 10, 19), programme.last_turn - 1)))
+  _ = evening.answer(:say(each(Remark.all)))
   loop {
     words = unwrapped(evening.answer(:hint_more).lines)
     match words.replace(".", "").words().list() {
       ["Nothing", ..] => break
       [_, _, _, "was", _, _, _, _, _, turn, ..] => {
-        reached = reply_after(edit evening, ["back to {turn}"])
+        reached = reply(edit evening, ["back to {turn}"])
         expect reached.contains("are back at turn {turn}.")
-        expect not reply(edit evening, :hint).contains("was last within reach")
+        expect not reply(edit evening, ["hint"]).contains("was last within reach")
       }
       [_, _, _, "is", _, _, _, _, _, _, "Begin", remark, _, _, turn] => {
-        while "{evening.ball.turn()}" != turn { _ = reply(edit evening, :wait(1)) }
-        _ = reply_after(edit evening, [remark])
+        while "{evening.ball.turn()}" != turn { _ = evening.answer(:wait(1)) }
+        _ = reply(edit evening, [remark])
       }
       else => panic("not a hint")
     }
   }
 
-  if not evening.ball.is_over() { _ = reply(edit evening, :wait_to_end) }
+  if not evening.ball.is_over() { _ = evening.answer(:wait_to_end) }
   expect unwrapped(epilogue(programme.dance, Outcome.of(evening.ball)).lines)
     .contains("A perfect figure.")
 }
 
 test "the card, try and wait go by a shortened dance, even after going back" {
-  var whole = Session.new(Dance.haste.in_full())
+  var whole = new_evening()
   var evening = Session.new(Programme { dance: :haste, last_turn: 18 })
-  if each(false, true) { _ = reply_after(edit evening, ["wait all", "back"]) }
+  if each(false, true) { _ = reply(edit evening, ["wait all", "back"]) }
   expect read_card(evening.answer(:card).lines) == read_card(whole.answer(:card).lines)[..18]
 
   sixteenth = evening.answer(:wait(15)).lines
   expect floor_lines(sixteenth)[0].starts_with("── Turn 16 of 18: Cast off ─")
   expect read_card(sixteenth).map(row => row.turn) == [16, 17, 18]
-  expect reply(edit evening, :wait(4)) == "\nThe dance has only 3 turns left."
-  expect reply_after(edit evening, ["wait 2", "try explain"]).count("(the dance is over)") == 2
-  expect reply(edit evening, :wait_to_end).ends_with("and the carriages are called.")
+  expect reply(edit evening, ["wait 4"]) == "\nThe dance has only 3 turns left."
+  expect reply(edit evening, ["wait 2", "try explain"]).count("(the dance is over)") == 2
+  expect reply(edit evening, ["wait all"]).ends_with("and the carriages are called.")
 }
