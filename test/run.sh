@@ -22,20 +22,20 @@ expect_text 'A perfect figure.'
 } | "$PROGRAM" > out
 expect_text 'So much was left unsaid.'
 
-# A hint comes within a second. These are the slowest kind, which look back over a whole evening.
-for dance in haste aunt magpie; do
+# Times ten of the slowest hints, which look back over a whole evening. It takes the game's options.
+expect_quick_hints() {
   start=$(date +%s)
-  { echo 'wait all'; yes hint | head -n 10; } | "$PROGRAM" --dance "$dance" > out
-  [ $(($(date +%s) - start)) -lt 10 ] || { echo "ten hints in $dance took ten seconds"; exit 1; }
+  { echo 'wait all'; yes hint | head -n 10; } | "$PROGRAM" "$@" > out
+  [ $(($(date +%s) - start)) -lt 10 ] || { echo "ten hints with $* took ten seconds"; exit 1; }
   expect_text 'A perfect figure was last within reach'
-done
+}
 
-# So does one in each dance at its shortest. A turn fewer is a wrong option.
+# A hint comes within a second, in each dance in full and at its shortest. A turn fewer than that
+# is a wrong option.
 for shortest in haste:18 aunt:15 magpie:19; do
-  dance=${shortest%:*} turns=${shortest#*:} start=$(date +%s)
-  { echo 'wait all'; yes hint | head -n 10; } | "$PROGRAM" --dance "$dance" --turns "$turns" > out
-  [ $(($(date +%s) - start)) -lt 10 ] || { echo "ten hints in $shortest took ten seconds"; exit 1; }
-  expect_text 'A perfect figure was last within reach'
+  dance=${shortest%:*} turns=${shortest#*:}
+  expect_quick_hints --dance "$dance"
+  expect_quick_hints --dance "$dance" --turns "$turns"
 
   status=0
   "$PROGRAM" --dance "$dance" --turns $((turns - 1)) < /dev/null > out 2> err || status=$?
