@@ -1,10 +1,8 @@
 // The next morning's post. Each letter is written from its writer's Mind alone.
-import ./ball { Ball }
 import ./cast { Guest }
 import ./comments { comment }
 import ./minds { Mind }
 import ./outcome { is_put_off, means_to_tell, shuns_you, suit, would_consent }
-import ./remarks { Remark }
 
 // Returns the letter's paragraphs.
 pub fn letter(mind: Mind) -> List<Text> {
@@ -23,15 +21,6 @@ pub fn letter(mind: Mind) -> List<Text> {
   body.push(resolution(mind))
   body.push(signature(writer))
   body
-}
-
-// Nothing calls this. It states that words out of a guest's hearing never change their letter.
-pub fn unheard_words_change_no_letter(ball: Ball, remark: Remark, writer: Guest) -> Bool {
-  require not ball.is_over()
-  claim result
-
-  var after = copy ball
-  after.say(remark).reaches(writer) or letter(after.mind(writer)) == letter(ball.mind(writer))
 }
 
 table greeting(writer: Guest) -> Str {

@@ -1,4 +1,5 @@
-// That a prospect never lies, stated of real play and the guests' real Minds.
+// That a prospect never lies, stated of real play and the guests' real Minds. Playing edits a
+// Ball, which a claim can't do, so the first two of these are ordinary functions and not lemmas.
 part of search
 
 // Nothing calls this. It states that no play does better than the prospect said: none earns what's
