@@ -186,7 +186,7 @@ pub fn Mind.of(owner: Guest, snatches: [Snatch]) -> Mind {
 
     invariant every belief in mind.beliefs { is_borne_out(owner, belief) }
 
-    if mind.sense_of(snatch) is some(notion) and not mind.is_only_reminded_by(snatch) {
+    if mind.sense_of(snatch) is some(:news(notion)) {
       prove if snatch.remark is not :love | :beg {
         last_word_is_a_rebuff(mind.beliefs.filter(belief => belief.snatch.remark != snatch.remark))
           == last_word_is_a_rebuff(mind.beliefs)
@@ -214,18 +214,16 @@ pub fn is_whole(snatch: Snatch) -> Bool {
   snatch.said_to.count(addressee => addressee is not none) == snatch.remark.pieces.size
 }
 
-// What the words mean to someone who already believes what this guest does.
-pub fn Mind.sense_of(self, snatch: Snatch) -> Notion? {
-  match try plain_sense(@owner, snatch) {
-    :her_letter if @believes(:bells_letter) => :bells_letter  // A secret can't be unheard.
-    :loved if @owner == :ashby and not @acquits_you() => :trifled_with
-    notion => notion
-  }
-}
+// News becomes a belief. A reminder recalls one, and leaves the words behind it as they were.
+pub type Sense = news(Notion) | reminder(Notion)
 
-// An explanation without Miss Bell's name tells nothing new to someone who knows her secret.
-fn Mind.is_only_reminded_by(self, snatch: Snatch) -> Bool {
-  plain_sense(@owner, snatch) == :her_letter and @believes(:bells_letter)
+// What the words mean to someone who already believes what this guest does.
+pub fn Mind.sense_of(self, snatch: Snatch) -> Sense? {
+  match try plain_sense(@owner, snatch) {
+    :her_letter if @believes(:bells_letter) => :reminder(:bells_letter)  // It can't be unheard.
+    :loved if @owner == :ashby and not @acquits_you() => :news(:trifled_with)
+    notion => :news(notion)
+  }
 }
 
 pub fn Mind.believes(self, notion: Notion) -> Bool {

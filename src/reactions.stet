@@ -35,7 +35,7 @@ pub proof fn responses_rest_on_own_ears(
 // `mind` is as it was before the snatch.
 pub fn gesture_on(mind: Mind, snatch: Snatch) -> Str {
   match mind.sense_of(snatch) {
-    some(notion) => gesture_at(mind.owner, notion)
+    some(:news(notion) | :reminder(notion)) => gesture_at(mind.owner, notion)
     none if is_whole(snatch) => "affects not to have been listening"
     none => gesture_at_scrap(mind.owner)
   }

@@ -55,7 +55,7 @@ test "however a remark is caught, the gesture is the approved one for what was c
       for pieces in hearings(remark) {
         caught = snatch(guest, remark, pieces)
         label = match listener.sense_of(caught) {
-          some(notion) => notion.name
+          some(:news(notion) | :reminder(notion)) => notion.name
           none if not has_every_piece(remark, pieces) => "scrap"
           none => "meant for another"
         }
