@@ -4,13 +4,14 @@ import ./comments { comment }
 import ./minds { Mind }
 import ./outcome { is_put_off, means_to_tell, shuns_you, suit, would_consent }
 
-// Returns the letter's paragraphs.
+// Returns the letter's paragraphs, from its greeting to its signature.
 pub fn letter(mind: Mind) -> List<Text> {
   // Lady Crewe never gives her niece a man whom she thinks the player's, without taking him back.
   spec gives_her_niece =
     mind.owner == :crewe and mind.believes(:bells_letter) and would_consent(mind)
+  spec closing = result[result.size - 2]  // Only the signature comes after it.
   claim if gives_her_niece and mind.believes(:engaged) {
-    result[result.size - 2].starts_with("You must give up Mr. Dacre, and the teapot.")
+    closing.starts_with("You must give up Mr. Dacre, and the teapot.")
   }
 
   writer = mind.owner
@@ -63,7 +64,7 @@ table on_silence(writer: Guest) -> Str {
   :gore  => "Heard nothing. Capital evening."
 }
 
-fn resolution(mind: Mind) -> Str {
+fn resolution(mind: Mind) -> Text {
   match mind.owner {
     :ashby => captain(mind)
     :bell if mind.believes(:engaged) or mind.believes(:dacre_mercenary) =>
@@ -123,28 +124,27 @@ fn captain(mind: Mind) -> Str {
   }
 }
 
-fn aunt(mind: Mind) -> Str {
+fn aunt(mind: Mind) -> Text {
   if not mind.believes(:bells_letter) {
     return "My niece is off her food. If you learn the reason, you will inform me."
   }
 
-  if would_consent(mind) and mind.believes(:engaged) {
+  if not would_consent(mind) {
     return """
-      You must give up Mr. Dacre, and the teapot. I have sent for him. He may have my niece, and the
-      small house by the mill. It will be understood that the match was my idea.
+      My niece shall not throw herself away on a fortune hunter. She leaves on Friday for her
+      cousins in Caithness, where there is no post.
       """
   }
 
-  if would_consent(mind) {
-    return """
-      I have sent for Mr. Dacre. He may have my niece, and the small house by the mill. It will be
-      understood that the match was my idea.
-      """
+  summons = if mind.believes(:engaged) {
+    "You must give up Mr. Dacre, and the teapot. I have sent for him."
+  } else {
+    "I have sent for Mr. Dacre."
   }
 
   """
-    My niece shall not throw herself away on a fortune hunter. She leaves on Friday for her cousins
-    in Caithness, where there is no post.
+    {summons} He may have my niece, and the small house by the mill. It will be understood that the
+    match was my idea.
     """
 }
 
