@@ -53,7 +53,7 @@ fn Dance.figures(self) -> List<(Figure, Music)> {
   }
 }
 
-// One turn of the dance. `floor` is where everyone stands once the step's move is made.
+// One turn of the dance. `floor` is where everyone stands once the step's shift is made.
 pub data Meeting { figure: Figure, step: Step, music: Music, floor: Floor }
 
 pub fn Meeting.partner(self) -> Guest { @floor.partner(@step.hold) }
@@ -61,7 +61,7 @@ pub fn Meeting.partner(self) -> Guest { @floor.partner(@step.hold) }
 spec fn follows_the_calls(meetings: [Meeting]) -> Bool {
   every at, meeting in meetings {
     meeting.floor
-      == (if at == 0 { Floor.opening() } else { meetings[at - 1].floor }).after(meeting.step.move)
+      == (if at == 0 { Floor.opening() } else { meetings[at - 1].floor }).after(meeting.step.shift)
   }
 }
 
@@ -75,7 +75,7 @@ pub fn Dance.meetings(self) -> List<Meeting> {
 
     for step in figure.steps {
       before = meetings.last()?.floor else Floor.opening()
-      meetings.push(Meeting { figure, step, music, floor: before.after(step.move) })
+      meetings.push(Meeting { figure, step, music, floor: before.after(step.shift) })
     }
   }
 

@@ -1,8 +1,8 @@
 // The caller's figures. Each is a set pattern of steps, and each step takes one turn of the game.
-import ./floor { Hold, Move }
+import ./floor { Hold, Shift }
 
-// The dancers make the move, and then take hands in the hold.
-pub table Step    | move: Move      | hold: Hold | call: Str {
+// The dancers make the shift, and then take hands in the hold.
+pub table Step    | shift: Shift    | hold: Hold | call: Str {
   set             | :stand          | :across    | "Set to the dancer opposite!"
   turn            | :cross_over     | :across    | "Both hands, and turn half way!"
   link_arms       | :stand          | :sides     | "Face along the line, and link arms!"

@@ -6,8 +6,8 @@ import ./cast { Dancer, Guest }
 
 pub type Place = Int where 0 <= it <= 7
 
-// A move says, for each place, where the dancer who arrives there comes from.
-pub table Move   | from: [Place; 8] {
+// A shift says, for each place, where the dancer who arrives there comes from.
+pub table Shift  | from: [Place; 8] {
   stand          | [0, 1, 2, 3, 4, 5, 6, 7]
   cross_over     | [4, 5, 6, 7, 0, 1, 2, 3]
   change_sides   | [1, 0, 3, 2, 5, 4, 7, 6]
@@ -53,10 +53,10 @@ pub fn Floor.opening() -> Floor {
   }
 }
 
-pub fn Floor.after(self, move: Move) -> Floor {
-  claim every place: Place { result.dancers[place] == @dancers[move.from[place]] }
+pub fn Floor.after(self, shift: Shift) -> Floor {
+  claim every place: Place { result.dancers[place] == @dancers[shift.from[place]] }
 
-  (was, from) = (@dancers, move.from)
+  (was, from) = (@dancers, shift.from)
   Floor {
     dancers: [
       was[from[0]],

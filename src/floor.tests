@@ -1,9 +1,9 @@
 import ./cast { Guest }
 
-test "no run of moves loses or doubles a dancer" (moves: List<Move>) {
+test "no run of shifts loses or doubles a dancer" (shifts: List<Shift>) {
   var floor = Floor.opening()
-  for move in moves {
-    floor = floor.after(move)
+  for shift in shifts {
+    floor = floor.after(shift)
     expect floor.dancers.count(dancer => dancer == :you) == 1
     for guest in Guest.all {
       expect floor.dancers.count(dancer => dancer == :guest(guest)) == 1

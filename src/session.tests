@@ -92,7 +92,7 @@ test "each printed floor has all eight dancers, where the printed call sends the
 
     call = floor_lines(lines)[1]
     step = Step.all.first_where(step => call == "The caller: “{step.call}”") else panic("no call")
-    expect dancers == step.move.from.map(from => before[from])
+    expect dancers == step.shift.from.map(from => before[from])
     you = dancers.find(:you) else panic("you aren't drawn")
     expect read_floor(lines)[step.hold.partner[you]].1 == :partner
     before = dancers
