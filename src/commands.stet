@@ -1,7 +1,8 @@
 // What the player can type.
 import ./remarks { Remark }
 
-pub type Turns = Int where it >= 1
+pub type Turns = Int where it >= 1  // A length of time.
+pub type TurnNumber = Int where it >= 1
 
 pub type Command =
   | say(Remark)
@@ -9,7 +10,7 @@ pub type Command =
   | wait(Turns)
   | wait_to_end
   | back
-  | back_to(Turns)
+  | back_to(TurnNumber)
   | hint
   | hint_more
   | look
@@ -40,7 +41,7 @@ pub fn parse(line: Str) -> Command? {
     ["wait" | "w", "all"] => :wait_to_end
     ["wait" | "w", count] => :wait(try Turns.of(try count.to_int()))
     ["back" | "undo"] => :back
-    ["back", "to", turn] => :back_to(try Turns.of(try turn.to_int()))
+    ["back", "to", turn] => :back_to(try TurnNumber.of(try turn.to_int()))
     ["hint"] => :hint
     ["hint", "more"] => :hint_more
     ["try" | "t", remark] => :rehearse(try parse_remark(remark))

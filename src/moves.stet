@@ -1,7 +1,7 @@
 // The commands that take time. A list of them, oldest first, is the whole story of an evening.
 import ./ball { Ball }
 import ./cast { Guest }
-import ./commands { Turns }
+import ./commands { TurnNumber, Turns }
 import ./dances { Meeting, Programme }
 import ./remarks { Remark, Snatch, caught_by }
 
@@ -62,7 +62,7 @@ pub fn ball_after(programme: Programme, moves: [Move]) -> Ball {
 
 // Returns the moves that still stand after going back to the start of a turn. A wait that was
 // running then is cut short, and a sentence is taken back whole.
-pub fn made_before(moves: [Move], turn: Turns) -> List<Move> {
+pub fn made_before(moves: [Move], turn: TurnNumber) -> List<Move> {
   // The first moves are kept as they were, except that the last of them may be a shorter wait.
   claim result.size <= moves.size and every at, move in result {
     move == moves[at]
