@@ -37,12 +37,13 @@ fn play(programme: Programme) {
   claim before read_post(_, evening) { comes_of(evening.ball, evening.moves) }
 
   var input = io.stdin(), evening = Session.new(programme)
+  prompt = prompts.during_dance()
   print(evening.begin())
   loop {
     invariant evening.programme == programme and comes_of(evening.ball, evening.moves)
 
     while not evening.ball.is_over() {
-      command: Command? = match ask(edit input, prompts.during_dance()) {
+      command: Command? = match ask(edit input, prompt) {
         :command(typed) => typed
         :not_understood => none
         :end_of_input => :quit
